@@ -1,0 +1,15 @@
+# Notes
+
+## Open questions
+- **Which counts are kept when clusters differ in size?** The spec says "the design's group counts". We keep the number of *clusters* with each label in each block, since clusters are what was randomized. The number of participants with a label can then vary.
+- **Is an unfinished block tested as it stands?** We assume so. Its counts are read from the real assignment, so the test is conditional on them. The planned block size isn't an input.
+- **What is "as extreme" in a two-sided test?** We take it as at least as far from zero, and don't double the smaller tail. The caller has to center the statistic.
+- **How near is a tie?** Rounding can split results that are equal on paper, which would make a p-value too small. So by default a result ties if it's within 1e-10 × max(1, |real result|) of the real one. The caller can set another tolerance.
+
+## Rules that must always hold
+1. Every assignment that I'm asked about could have come from my trial's design: each block of each stratum keeps its group counts, and no cluster is split.
+2. An exact test asks about every allowed assignment once, and that's as many as the library counts.
+3. A result that ties with the real one counts as extreme.
+4. A sampled probability is never zero.
+5. An evaluation that fails is never dropped. It's reported, and the bounds cover whatever it might have been.
+6. Sampling favors no assignment, and its interval covers the exact answer at least as often as it says.
