@@ -1,0 +1,3 @@
+// Randomization tests that follow the way a trial's treatments were assigned.
+
+import ./src/design

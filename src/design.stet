@@ -1,0 +1,99 @@
+// Reads a trial's design from the caller's columns.
+
+import ./assignment { Assignment, Label }
+
+// A trial, as columns with one entry for each participant, in any order. Ids can be any numbers.
+// Leave a column empty if the trial didn't use it.
+pub data Trial {
+  // The treatment that each participant was really assigned.
+  labels: [Label],
+  // Each stratum was balanced separately.
+  strata: [Int] = [],
+  // So was each block of a stratum. Different strata can use the same block ids.
+  blocks: [Int] = [],
+  // A cluster's members were assigned together. An id means one cluster in the whole trial.
+  clusters: [Int] = [],
+}
+
+// Why a trial was refused.
+pub type DesignProblem =
+  | no_participants
+  // A column is neither empty nor as long as the labels.
+  | wrong_column_size
+  // The members of the cluster with this id have different labels.
+  | cluster_has_mixed_labels(Int)
+  // The members of the cluster with this id are in different blocks or strata.
+  | cluster_spans_blocks(Int)
+
+// Describes the problem in English.
+export fn DesignProblem.message(self) -> Text {
+  match self {
+    :no_participants => "the trial has no participants"
+    :wrong_column_size => "strata, blocks and clusters must each be empty or as long as labels"
+    :cluster_has_mixed_labels(id) => "cluster {id} has more than one label"
+    :cluster_spans_blocks(id) => "cluster {id} is in more than one block or stratum"
+  }
+}
+
+// Where a unit's label is in an Assignment.
+data Unit { block: Size, position: Size }
+
+// A trial's design, which says what assignments were possible. It never changes.
+pub type Design {
+  // The assignment that the trial used.
+  pub readonly real: Assignment,
+  // Each participant's unit. The members of a cluster share one, so they can't be split.
+  units: List<Unit>,
+}
+
+// Checks a trial and works out its design, which keeps no pointer to the columns.
+export fn Design.new(trial: Trial) -> Design fails DesignProblem {
+  if trial.labels.is_empty() { fail :no_participants }
+  if not trial.has_whole_columns() { fail :wrong_column_size }
+
+  var blocks = List<List<Label>>(), units = List<Unit>()
+  var block_numbers = Map<(Int, Int), Size>(), first_members = Map<Int, Size>()
+  for participant, label in trial.labels {
+    cluster = trial.cluster_of(participant)
+    block_id = trial.block_of(participant)
+    if first_members.get(cluster) is some(first) {
+      if trial.block_of(first) != block_id { fail :cluster_spans_blocks(cluster) }
+      if trial.labels[first] != label { fail :cluster_has_mixed_labels(cluster) }
+      units.push(units[first])
+      continue
+    }
+
+    if not block_numbers.has(block_id) {
+      block_numbers[block_id] = blocks.size
+      blocks.push([])
+    }
+
+    block = block_numbers[block_id]
+    first_members[cluster] = participant
+    units.push(Unit { block, position: blocks[block].size })
+    blocks[block].push(label)
+  }
+
+  Design { real: Assignment { blocks }, units }
+}
+
+// Returns each participant's label under an assignment, in the order of the trial's columns.
+pub fn Design.labels(self, assignment: Assignment) -> List<Label> {
+  @units.map(unit => assignment.blocks[unit.block][unit.position])
+}
+
+fn Trial.has_whole_columns(self) -> Bool {
+  [@strata.size, @blocks.size, @clusters.size].all(size => size == 0 or size == @labels.size)
+}
+
+// A trial without strata is one stratum, and a stratum without blocks is one block.
+fn Trial.block_of(self, participant: Int) -> (Int, Int) {
+  stratum = if @strata.is_empty() { 0 } else { @strata[participant] }
+  block = if @blocks.is_empty() { 0 } else { @blocks[participant] }
+  (stratum, block)
+}
+
+// In a trial without clusters, each participant is a cluster of one.
+fn Trial.cluster_of(self, participant: Int) -> Int {
+  if @clusters.is_empty() { participant } else { @clusters[participant] }
+}

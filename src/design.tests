@@ -1,0 +1,28 @@
+test "a trial with only labels is one block" {
+  expect Design.new(Trial { labels: [7, -2, 7] }).real.blocks == [[7, -2, 7]]
+}
+
+test "strata can reuse block ids, and rows can come in any order" {
+  trial = Trial { labels: [1, 2, 3, 4, 5], strata: [9, 8, 9, 8, 9], blocks: [1, 1, 2, 1, 1] }
+  expect Design.new(trial).real == Assignment { blocks: [[1, 5], [2, 4], [3]] }
+}
+
+test "a cluster is one unit, whatever its size" {
+  design = Design.new(Trial { labels: [1, 0, 1, 1], clusters: [5, 6, 5, 5] })
+  expect design.real.blocks == [[1, 0]]
+  expect design.labels(Assignment { blocks: [[0, 1]] }) == [0, 1, 0, 0]
+}
+
+test "a trial needs participants and whole columns" {
+  expect Design.new(Trial { labels: [] }) fails :no_participants
+  expect Design.new(Trial { labels: [0, 1], strata: [1] }) fails :wrong_column_size
+  expect Design.new(Trial { labels: [0, 1], blocks: [1, 1, 1] }) fails :wrong_column_size
+  expect Design.new(Trial { labels: [0, 1], clusters: [1] }) fails :wrong_column_size
+}
+
+test "a cluster that can't have been assigned together is refused by its id" {
+  pair = Trial { labels: [1, 1], clusters: [4, 4] }
+  expect Design.new(Trial { ..pair, labels: [0, 1] }) fails :cluster_has_mixed_labels(4)
+  expect Design.new(Trial { ..pair, strata: [0, 1] }) fails :cluster_spans_blocks(4)
+  expect Design.new(Trial { ..pair, blocks: [0, 1] }) fails :cluster_spans_blocks(4)
+}
