@@ -1,6 +1,8 @@
 // Reads a trial's design from the caller's columns.
 
+import big { Nat }
 import ./assignment { Assignment, Label }
+import ./counting { count_assignments }
 
 // A trial, as columns with one entry for each participant, in any order. Ids can be any numbers.
 // Leave a column empty if the trial didn't use it.
@@ -44,6 +46,7 @@ pub type Design {
   pub readonly real: Assignment,
   // Each participant's unit. The members of a cluster share one, so they can't be split.
   units: List<Unit>,
+  assignment_count: Nat,
 }
 
 // Checks a trial and works out its design, which keeps no pointer to the columns.
@@ -74,8 +77,16 @@ export fn Design.new(trial: Trial) -> Design fails DesignProblem {
     blocks[block].push(label)
   }
 
-  Design { real: Assignment { blocks }, units }
+  real = Assignment { blocks }
+  assignment_count = count_assignments(real)
+  Design { real, units, assignment_count }
 }
+
+// Returns how many assignments the design allows, or none if that's 2^63 or more.
+export fn Design.count(self) -> Int? { Int.of(try @assignment_count.to_u64()) }
+
+// Returns how many assignments the design allows, in decimal digits, however many that takes.
+export fn Design.count_text(self) -> Text { @assignment_count.decimal() }
 
 // Returns each participant's label under an assignment, in the order of the trial's columns.
 pub fn Design.labels(self, assignment: Assignment) -> List<Label> {

@@ -26,3 +26,16 @@ test "a cluster that can't have been assigned together is refused by its id" {
   expect Design.new(Trial { ..pair, strata: [0, 1] }) fails :cluster_spans_blocks(4)
   expect Design.new(Trial { ..pair, blocks: [0, 1] }) fails :cluster_spans_blocks(4)
 }
+
+fn matched_pairs(pairs: Size) -> Design {
+  labels = List.filled_by(2 * pairs, i => i % 2)
+  blocks = List.filled_by(2 * pairs, i => i / 2)
+  Design.new(Trial { labels, blocks })
+}
+
+test "a count that doesn't fit in an Int is only given as text" {
+  expect matched_pairs(62).count() == 1 << 62
+  expect matched_pairs(63).count() is none
+  expect matched_pairs(64).count() is none
+  expect matched_pairs(64).count_text() == "18446744073709551616"
+}
