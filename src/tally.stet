@@ -1,0 +1,74 @@
+// Compares each statistic with the real result, and keeps count.
+
+// Which statistics are more extreme than the real result.
+pub type Tail =
+  // Those farther from zero. Center the statistic, so that zero means no effect.
+  | two_sided
+  | greater
+  | less
+
+// The default tie tolerance, as a share of the real result, or of 1 if that's larger. A result
+// that's zero on paper comes out as rounding noise, so a share of it alone would be too little.
+const relative_tolerance = 1e-10
+
+pub type Verdict = more_extreme | tied | less_extreme | failed
+
+// The real result, and how to compare others with it.
+pub data Comparison { tail: Tail, observed: F64, tie_tolerance: F64 }
+
+pub fn default_tie_tolerance(observed: F64) -> F64 {
+  if observed.is_finite() { relative_tolerance * max(1.0, observed.abs()) } else { 0.0 }
+}
+
+// NaN stands for a failed evaluation. An infinity is a real answer, as an odds ratio may be.
+pub fn Comparison.judge(self, statistic: F64) -> Verdict {
+  if statistic.is_nan() { return :failed }
+
+  score = extremeness(@tail, statistic)
+  real_score = extremeness(@tail, @observed)
+
+  // Equal infinities need the first test, since their difference is NaN.
+  if score == real_score or (score - real_score).abs() <= @tie_tolerance { return :tied }
+  if score > real_score { :more_extreme } else { :less_extreme }
+}
+
+fn extremeness(tail: Tail, statistic: F64) -> F64 {
+  match tail {
+    :two_sided => statistic.abs()
+    :greater => statistic
+    :less => -statistic
+  }
+}
+
+// A range of probabilities, including both ends.
+pub data Bounds { low: F64, high: F64 }
+
+// How the evaluations came out. Each call of the statistic is in exactly one of these counts.
+pub data Tally {
+  more_extreme: Size = 0,
+  // This includes the real assignment, which ties with itself.
+  tied: Size = 1,
+  less_extreme: Size = 0,
+  failed: Size = 0,
+}
+
+pub fn Tally.record(edit self, verdict: Verdict) {
+  match verdict {
+    :more_extreme => @more_extreme += 1
+    :tied => @tied += 1
+    :less_extreme => @less_extreme += 1
+    :failed => @failed += 1
+  }
+}
+
+// Returns how many evaluations were at least as extreme as the real result.
+pub fn Tally.extreme(self) -> Int { @more_extreme + @tied }
+
+// Returns how many times the statistic was called.
+export fn Tally.total(self) -> Int { @more_extreme + @tied + @less_extreme + @failed }
+
+// Returns the share that's extreme if none of the failed evaluations was, and if all of them were.
+pub fn Tally.share(self) -> Bounds {
+  total = F64(@total())
+  Bounds { low: F64(@extreme()) / total, high: F64(@extreme() + @failed) / total }
+}
