@@ -2,6 +2,7 @@
 
 #undef NDEBUG
 #include <assert.h>
+#include <math.h>
 #include <stdio.h>
 #include <string.h>
 
@@ -41,8 +42,45 @@ static void assignments_are_counted(void) {
   randtest_drop_Design(&design);
 }
 
+// Fisher's tea tasting: eight cups, four with the milk first, and the taster got them all right.
+static randtest_Design tea_tasting(void) {
+  return design_of((randtest_Trial){.labels = COLUMN(1, 1, 1, 1, 0, 0, 0, 0)});
+}
+
+struct taster {
+  int calls;
+  int failing_score;  // The statistic fails when it would be this.
+};
+
+static double cups_right(void *context, randtest_IntSlice labels) {
+  struct taster *taster = context;
+  assert(labels.size == 8);
+  taster->calls++;
+  int64_t score = labels.data[0] + labels.data[1] + labels.data[2] + labels.data[3];
+  return score == taster->failing_score ? NAN : (double)score;
+}
+
+static void an_exact_test_reports_failed_evaluations(void) {
+  randtest_Design design = tea_tasting();
+  randtest_Plan plan = {.tail = randtest_Tail_greater, .exact_limit = 70};
+  struct taster taster = {.failing_score = 1};
+  randtest_ReportOrTestProblem result = randtest_run(&design, &plan, cups_right, &taster);
+  assert(result.kind == randtest_ReportOrTestProblem_ok);
+  assert(taster.calls == 70 && randtest_Tally_total(&result.ok.tally) == 70);
+  assert(result.ok.tally.failed == 16);
+  assert(result.ok.p_value.low == 1.0 / 70 && result.ok.p_value.high == 17.0 / 70);
+
+  taster = (struct taster){.failing_score = 4};
+  result = randtest_run(&design, &plan, cups_right, &taster);
+  assert(result.kind == randtest_ReportOrTestProblem_failed && taster.calls == 1);
+  expect_text(randtest_TestProblem_message(result.failed),
+              "the statistic failed on the real assignment");
+  randtest_drop_Design(&design);
+}
+
 int main(void) {
   a_split_cluster_is_refused();
   assignments_are_counted();
+  an_exact_test_reports_failed_evaluations();
   puts("The C tests passed.");
 }

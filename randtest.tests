@@ -1,0 +1,51 @@
+import ./src/design { Trial }
+
+// Fisher's tea tasting: eight cups, four with the milk first, and the taster got them all right.
+fn tea_tasting() -> Design { Design.new(Trial { labels: [1, 1, 1, 1, 0, 0, 0, 0] }) }
+fn cups_right(labels: [Label]) -> F64 { F64(labels[..4].sum()) }
+
+fn exactly(share: F64) -> Bounds { Bounds { low: share, high: share } }
+
+const exact = Plan { tail: :greater, exact_limit: 70 }
+
+test "the tea tasting has a p-value of 1 in 70" {
+  report = run(tea_tasting(), exact, cups_right)
+  expect report.observed == 4.0
+  expect report.tally == Tally { tied: 1, less_extreme: 69 }
+  expect report.p_value == exactly(1.0 / 70.0)
+}
+
+test "the plan's tail and tolerance decide what's extreme" {
+  expect run(tea_tasting(), Plan { ..exact, tail: :less }, cups_right).p_value == exactly(1.0)
+
+  centered = run(tea_tasting(), Plan { exact_limit: 70 }, labels => cups_right(labels) - 2.0)
+  expect centered.p_value == exactly(2.0 / 70.0)
+
+  lenient = run(tea_tasting(), Plan { ..exact, tie_tolerance: 1.0 }, cups_right)
+  expect lenient.p_value == exactly(17.0 / 70.0)
+}
+
+test "failed evaluations widen an exact p-value" {
+  report = run(tea_tasting(), exact, labels => if cups_right(labels) == 1.0 {
+    F64.nan()
+  } else {
+    cups_right(labels)
+  })
+
+  expect report.tally.failed == 16
+  expect report.p_value == Bounds { low: 1.0 / 70.0, high: 17.0 / 70.0 }
+}
+
+test "there's no report without a real result" {
+  expect run(tea_tasting(), exact, _ => F64.nan()) fails :real_evaluation_failed
+}
+
+fn run_without_statistic(plan: Plan) -> Report {
+  run(tea_tasting(), plan, _ => panic("the statistic was called"))
+}
+
+test "a bad plan is refused before the statistic is called" {
+  tie_tolerance = each(-1e-9, F64.nan(), F64.infinity())
+  expect run_without_statistic(Plan { ..exact, tie_tolerance }) fails TestProblem.bad_tie_tolerance
+  expect run_without_statistic(Plan { exact_limit: 69 }) fails TestProblem.too_many_assignments
+}

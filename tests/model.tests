@@ -1,0 +1,118 @@
+// Compares the library with a slow model, which tries every way to label the participants and
+// keeps those that the spec allows. The model calls nothing of the library's.
+
+import random
+import /randtest { Plan, run }
+import /src/design { Design, Trial }
+import /src/tally { Tail }
+
+const arms = 3
+
+data Person { label: Int, stratum: Int, block: Int, cluster: Int, outcome: Int }
+
+// Makes up to six clusters of uneven sizes, with their members scattered through the list.
+fn make_people(seed: u64) -> List<Person> {
+  var rng = random.new(seed), people = List<Person>()
+  (strata, blocks) = (rng.between(1, 2), rng.between(1, 2))
+  for cluster in 0..rng.between(1, 6) {
+    (label, stratum, block) = (rng.below(arms), rng.below(strata), rng.below(blocks))
+    for _ in 0..(if cluster < 2 { rng.between(1, 2) } else { 1 }) {
+      people.push(Person { label, stratum, block, cluster, outcome: rng.between(-2, 2) })
+    }
+  }
+
+  rng.shuffle(edit people)
+  people
+}
+
+fn design_of(people: [Person]) -> Design {
+  labels = people.map(person => person.label)
+  strata = people.map(person => person.stratum)
+  blocks = people.map(person => person.block)
+  clusters = people.map(person => person.cluster)
+  Design.new(Trial { labels, strata, blocks, clusters })
+}
+
+fn is_allowed(people: [Person], labels: [Int]) -> Bool {
+  for i, a in people {
+    for j, b in people {
+      if a.cluster == b.cluster and labels[i] != labels[j] { return false }
+    }
+  }
+
+  var counted = Set<Int>(), surplus = Map<(Int, Int, Int), Int>()
+  for i, person in people {
+    if counted.has(person.cluster) { continue }
+    counted.add(person.cluster)
+    surplus.get_or_insert((person.stratum, person.block, labels[i]), 0) += 1
+    surplus.get_or_insert((person.stratum, person.block, person.label), 0) -= 1
+  }
+
+  surplus.all((_, count) => count == 0)
+}
+
+fn all_allowed(people: [Person]) -> List<List<Int>> {
+  var allowed = List<List<Int>>()
+  for code in 0..arms.pow(people.size) {
+    labels = List.filled_by(people.size, i => code / arms.pow(i) % arms)
+    if is_allowed(people, labels) { allowed.push(labels) }
+  }
+
+  allowed.sorted()
+}
+
+// Small whole numbers make ties common.
+fn score(people: [Person], labels: [Int]) -> Int {
+  var total = 0
+  for i, person in people { total += labels[i] * person.outcome }
+  total
+}
+
+fn true_p_value(people: [Person], tail: Tail) -> F64 {
+  real = score(people, people.map(person => person.label))
+  scores = all_allowed(people).map(labels => score(people, labels))
+  extreme = scores.count(other => match tail {
+    :two_sided => other.abs() >= real.abs()
+    :greater => other >= real
+    :less => other <= real
+  })
+
+  F64(extreme) / F64(scores.size)
+}
+
+test "an exact test asks about the real assignment, and then each other one once" (seed: u64) {
+  people = make_people(seed)
+  var asked = List<List<Int>>()
+  report = run(design_of(people), Plan { exact_limit: 1000 }, labels => {
+    asked.push(copy labels)
+    0.0
+  })
+
+  expect asked[0] == people.map(person => person.label)
+  expect asked.sorted() == all_allowed(people)
+  expect design_of(people).count() == asked.size
+  expect report.tally.tied == asked.size
+}
+
+test "an exact p-value is the model's" (seed: u64, tail: Tail) {
+  people = make_people(seed)
+  plan = Plan { tail, exact_limit: 1000 }
+  p_value = run(design_of(people), plan, labels => F64(score(people, labels))).p_value
+  expect p_value.low == true_p_value(people, tail)
+  expect p_value.high == p_value.low
+}
+
+test "the bounds hold the true p-value, whichever evaluations fail" (seed: u64, tail: Tail) {
+  people = make_people(seed)
+  var rng = random.stream(seed, 1), calls = 0, failures = 0
+  report = run(design_of(people), Plan { tail, exact_limit: 1000 }, labels => {
+    calls += 1
+    if calls == 1 or rng.chance(0.7) { return F64(score(people, labels)) }
+    failures += 1
+    F64.nan()
+  })
+
+  expect report.tally.failed == failures and report.tally.total() == calls
+  expect report.p_value.low <= true_p_value(people, tail) <= report.p_value.high
+  expect (report.p_value.low < report.p_value.high) == (failures > 0)
+}
