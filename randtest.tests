@@ -48,4 +48,37 @@ test "a bad plan is refused before the statistic is called" {
   tie_tolerance = each(-1e-9, F64.nan(), F64.infinity())
   expect run_without_statistic(Plan { ..exact, tie_tolerance }) fails TestProblem.bad_tie_tolerance
   expect run_without_statistic(Plan { exact_limit: 69 }) fails TestProblem.too_many_assignments
+  expect run_without_statistic(Plan { ..exact, samples: -1 }) fails TestProblem.negative_count
+  expect run_without_statistic(Plan { exact_limit: -1 }) fails TestProblem.negative_count
 }
+
+test "a design is sampled only if it's over the exact limit" {
+  plan = Plan { ..exact, samples: 9 }
+  expect run(tea_tasting(), plan, cups_right).method == :exact
+
+  report = run(tea_tasting(), Plan { ..plan, exact_limit: 69 }, cups_right)
+  expect report.method == :sampled and report.tally.total() == 10
+}
+
+// Samples a trial whose real result is beyond any other assignment's.
+fn sample_overwhelming_result(participants: Size) -> Report {
+  real = List.filled_by(participants, i => i % 2)
+  plan = Plan { exact_limit: Int.max_value(), samples: 99 }
+  run(Design.new(Trial { labels: real }), plan, labels => if labels == real { 1.0 } else { 0.0 })
+}
+
+test "a sampled p-value isn't zero when no draw is as extreme" {
+  expect sample_overwhelming_result(100).p_value == exactly(0.01)
+}
+
+fn draws(seed: u64) -> List<List<Label>> {
+  var asked = List<List<Label>>()
+  _ = run(tea_tasting(), Plan { samples: 20, seed }, labels => {
+    asked.push(copy labels)
+    0.0
+  })
+
+  asked
+}
+
+test "a seed repeats its draws" { expect draws(1) == draws(1) and draws(1) != draws(2) }

@@ -1,5 +1,6 @@
 // One way to hand out a trial's labels.
 
+import random { Rng }
 import ./orders { next_order }
 
 // A treatment arm. The caller chooses the numbers, and the library only moves them around.
@@ -22,4 +23,10 @@ pub fn Assignment.advance(edit self) -> Bool {
   }
 
   false
+}
+
+// Moves to a random assignment with the same group counts. Each is equally likely, whatever this
+// one was, so one draw doesn't depend on the last.
+pub fn Assignment.shuffle(edit self, edit rng: Rng) {
+  for block in 0..@blocks.size { rng.shuffle(edit @blocks[block]) }
 }

@@ -1,5 +1,6 @@
 // Asks the caller for the statistic of each assignment in a test.
 
+import random
 import ./assignment { Assignment, Label }
 import ./design { Design }
 import ./tally { Comparison, Tally }
@@ -19,4 +20,24 @@ pub fn tally_all(design: Design, comparison: Comparison, statistic: fn([Label]) 
 
     if not assignment.advance() { return tally }
   }
+}
+
+// Tallies the real assignment, which has been evaluated already, and random ones. They're drawn
+// with replacement, so the real one may come up again.
+pub fn tally_sample(
+  design: Design,
+  comparison: Comparison,
+  samples: Int,
+  seed: u64,
+  statistic: fn([Label]) -> F64,
+) -> Tally {
+  require samples >= 0
+
+  var tally = Tally {}, assignment = copy design.real, rng = random.new(seed)
+  for _ in 0..samples {
+    assignment.shuffle(edit rng)
+    tally.record(comparison.judge(evaluate(design, assignment, statistic)))
+  }
+
+  tally
 }

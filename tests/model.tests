@@ -116,3 +116,34 @@ test "the bounds hold the true p-value, whichever evaluations fail" (seed: u64, 
   expect report.p_value.low <= true_p_value(people, tail) <= report.p_value.high
   expect (report.p_value.low < report.p_value.high) == (failures > 0)
 }
+
+// Returns how often each assignment was drawn.
+fn count_draws(people: [Person], samples: Int, seed: u64) -> Map<List<Int>, Int> {
+  var counts = Map<List<Int>, Int>(), is_real = true
+  _ = run(design_of(people), Plan { samples, seed }, labels => {
+    if not is_real { counts.increment(copy labels) }
+    is_real = false
+    0.0
+  })
+
+  counts
+}
+
+test "a sample has only allowed assignments" (seed: u64) {
+  people = make_people(seed)
+  counts = count_draws(people, 50, seed)
+  expect counts.values().sum() == 50
+  expect counts.all((labels, _) => is_allowed(people, labels))
+}
+
+// The seeds are fixed, since a fair sampler would fail for a few.
+test "a sample favors no assignment" {
+  seed = u64(each(0..30))
+  people = make_people(seed)
+  allowed = all_allowed(people)
+  counts = count_draws(people, 400 * allowed.size, seed)
+  expect counts.keys().sorted() == allowed
+
+  // The standard deviation is under 20.
+  for _, count in counts { expect 320 <= count <= 480 }
+}
