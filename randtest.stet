@@ -1,6 +1,7 @@
 // Randomization tests that follow the way a trial's treatments were assigned.
 
 import ./src/assignment { Label }
+import ./src/binomial
 import ./src/design { Design }
 import ./src/evaluation { evaluate, tally_all, tally_sample }
 import ./src/tally { Bounds, Comparison, Tail, Tally, default_tie_tolerance }
@@ -15,6 +16,9 @@ pub data Plan {
   samples: Int = 0,
   // The same seed and the same columns give the same draws.
   seed: u64 = 0,
+  // The level of a sampled test's confidence interval, such as 0.99. It's needed unless samples
+  // is 0.
+  confidence: F64 = 0.99,
   // A statistic that's within this distance of the real result ties with it. The default is
   // 1e-10 * max(1, |real result|), so set this if your statistic's whole range is tiny.
   tie_tolerance: F64? = none,
@@ -35,11 +39,15 @@ pub data Report {
   // one. `low` counts no failed evaluation as extreme, and `high` counts them all, so `high` is the
   // one to quote. They're equal if none failed.
   p_value: Bounds,
+  // Where the exact p-value is, allowing for both sampling and failed evaluations. It contains
+  // `p_value`, and equals it in an exact test.
+  confidence_interval: Bounds,
 }
 
 // Why a test has no report.
 pub type TestProblem =
   | negative_count
+  | bad_confidence
   | bad_tie_tolerance
   | too_many_assignments
   // The statistic failed on the real assignment, so there's nothing to compare the others with.
@@ -49,6 +57,7 @@ pub type TestProblem =
 export fn TestProblem.message(self) -> Text {
   match self {
     :negative_count => "exact_limit and samples can't be negative"
+    :bad_confidence => "confidence must be more than 0 and less than 1"
     :bad_tie_tolerance => "tie_tolerance must be finite and not negative"
     :too_many_assignments => "the design has more assignments than exact_limit, and samples is 0"
     :real_evaluation_failed => "the statistic failed on the real assignment"
@@ -74,11 +83,18 @@ export fn run(design: Design, plan: Plan, statistic: fn([Label]) -> F64) -> Repo
     :sampled => tally_sample(design, comparison, plan.samples, plan.seed, statistic)
   }
 
-  Report { method, observed, tie_tolerance, tally, p_value: tally.share() }
+  p_value = tally.share()
+  confidence_interval = match method {
+    :exact => p_value
+    :sampled => sampling_interval(tally, plan.confidence, design.smallest_p_value())
+  }
+
+  Report { method, observed, tie_tolerance, tally, p_value, confidence_interval }
 }
 
 fn Plan.validate(self) fails TestProblem {
   if @exact_limit < 0 or @samples < 0 { fail :negative_count }
+  if @samples > 0 and not (0.0 < @confidence < 1.0) { fail :bad_confidence }
   if @tie_tolerance is some(tolerance) and not (tolerance.is_finite() and tolerance >= 0.0) {
     fail :bad_tie_tolerance
   }
@@ -88,4 +104,20 @@ fn Plan.validate(self) fails TestProblem {
 fn Plan.method_for(self, assignment_count: Int?) -> Method? {
   if assignment_count is some(count) and count <= @exact_limit { return :exact }
   if @samples > 0 { :sampled } else { none }
+}
+
+// Returns a confidence interval for the exact p-value, which is known to be at least `floor`. Each
+// end supposes the worst of the failed evaluations, so it holds even if they weren't at random.
+fn sampling_interval(tally: Tally, confidence: F64, floor: F64) -> Bounds {
+  // The real assignment wasn't drawn, so it's left out.
+  draws = tally.total() - 1
+  hits = tally.extreme() - 1
+
+  risk = (1.0 - confidence) / 2.0
+  low = max(binomial.lower_limit(hits, draws, risk), floor)
+  high = binomial.upper_limit(hits + tally.failed, draws, risk)
+
+  // A high floor or a low confidence could otherwise leave the estimate outside its own interval.
+  estimate = tally.share()
+  Bounds { low: min(low, estimate.low), high: max(high, estimate.high) }
 }

@@ -82,3 +82,58 @@ fn draws(seed: u64) -> List<List<Label>> {
 }
 
 test "a seed repeats its draws" { expect draws(1) == draws(1) and draws(1) != draws(2) }
+
+test "a confidence has to be between 0 and 1, unless there are no samples" {
+  plan = Plan { ..exact, confidence: each(0.0, 1.0, 95.0, -0.5, F64.nan()) }
+  expect run_without_statistic(Plan { ..plan, samples: 1 }) fails TestProblem.bad_confidence
+  expect run(tea_tasting(), plan, cups_right).confidence_interval == exactly(1.0 / 70.0)
+}
+
+test "an interval doesn't reach zero, even with more assignments than a float can count" {
+  interval = sample_overwhelming_result(each(100, 2000)).confidence_interval
+  expect 0.0 < interval.low < 1e-29
+  expect interval.high.is_near(1.0 - (0.005).pow(1.0 / 99.0), 1e-12)
+}
+
+test "failed evaluations raise only the top of an interval" {
+  // These are the 95% limits for 5 of 10, and the upper one for 8 of 10.
+  whole = sampling_interval(Tally { more_extreme: 3, tied: 3, less_extreme: 5 }, 0.95, 1e-9)
+  expect whole.low.is_near(0.187086, 1e-6) and whole.high.is_near(0.812914, 1e-6)
+
+  tally = Tally { more_extreme: 3, tied: 3, less_extreme: 2, failed: 3 }
+  widened = sampling_interval(tally, 0.95, 1e-9)
+  expect widened.low == whole.low and widened.high.is_near(0.974789, 1e-6)
+}
+
+test "if every draw fails, the interval says nothing" {
+  expect sampling_interval(Tally { failed: 9 }, 0.95, 0.01) == Bounds { low: 0.01, high: 1.0 }
+}
+
+test "an interval contains its estimate" (more_extreme: u16, less_extreme: u16, failed: u8) {
+  tally = Tally { more_extreme, less_extreme, failed }
+  for confidence in [1e-300, 0.1, 0.95, 1.0 - 1e-16] {
+    for floor in [1e-300, 0.5] {
+      interval = sampling_interval(tally, confidence, floor)
+      expect 0.0 < interval.low <= tally.share().low
+      expect tally.share().high <= interval.high <= 1.0
+    }
+  }
+}
+
+test "90% intervals cover the exact p-value in at least 90% of runs, but not in all" {
+  var covered = 0
+  for seed in 0..500 {
+    plan = Plan {
+      tail: :greater,
+      samples: 100,
+      seed: u64(seed),
+      confidence: 0.9,
+      tie_tolerance: 1.0,
+    }
+
+    interval = run(tea_tasting(), plan, cups_right).confidence_interval
+    if interval.low <= 17.0 / 70.0 <= interval.high { covered += 1 }
+  }
+
+  expect 450 <= covered < 490
+}

@@ -88,6 +88,13 @@ export fn Design.count(self) -> Int? { Int.of(try @assignment_count.to_u64()) }
 // Returns how many assignments the design allows, in decimal digits, however many that takes.
 export fn Design.count_text(self) -> Text { @assignment_count.decimal() }
 
+// Returns a floor for an exact p-value, which always counts the real assignment. It's rounded down
+// for a huge design, but never below the smallest normal float, so that it can't become zero.
+pub fn Design.smallest_p_value(self) -> F64 {
+  if @count() is some(count) { return 1.0 / F64(count) }
+  max((1.0).ldexp(-@assignment_count.bit_length()), F64.smallest_normal())
+}
+
 // Returns each participant's label under an assignment, in the order of the trial's columns.
 pub fn Design.labels(self, assignment: Assignment) -> List<Label> {
   @units.map(unit => assignment.blocks[unit.block][unit.position])
