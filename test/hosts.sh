@@ -11,3 +11,7 @@ compile() {
 
 compile tests
 dist/tests
+
+compile example
+dist/example > dist/example.out
+diff hosts/c/example.expected dist/example.out
