@@ -118,10 +118,45 @@ static void threads_that_share_a_design_get_the_same_sample(void) {
   randtest_drop_Design(&design);
 }
 
+enum { MILLION = 1000000 };
+
+static double odd_rows_treated(void *context, randtest_IntSlice labels) {
+  (void)context;
+  int64_t treated[2] = {0};
+  for (size_t i = 0; i < labels.size; i++) treated[i % 2] += labels.data[i];
+  assert(treated[0] + treated[1] == MILLION / 2);
+  return (double)treated[1];
+}
+
+static void a_million_participants_are_counted_and_sampled(void) {
+  static int64_t labels[MILLION];
+  for (int i = 0; i < MILLION; i++) labels[i] = i % 2;
+  randtest_Design design = design_of((randtest_Trial){.labels = {labels, MILLION}});
+  memset(labels, 0, sizeof labels);  // The design has its own copy.
+
+  // The remainder is from Python's math.comb(1000000, 500000).
+  randtest_Text count = randtest_Design_count_text(&design);
+  int64_t remainder = 0;
+  for (size_t i = 0; i < count.size; i++) {
+    remainder = (remainder * 10 + count.data[i] - '0') % 1000000007;
+  }
+
+  assert(count.size == 301027 && remainder == 996692777);
+  assert(!randtest_Design_count(&design).is_some);
+  randtest_drop_Text(&count);
+
+  randtest_Plan plan = {.exact_limit = INT64_MAX, .samples = 99, .confidence = 0.99};
+  randtest_ReportOrTestProblem result = randtest_run(&design, &plan, odd_rows_treated, NULL);
+  assert(result.kind == randtest_ReportOrTestProblem_ok);
+  assert(result.ok.p_value.high == 0.01 && result.ok.confidence_interval.low > 0);
+  randtest_drop_Design(&design);
+}
+
 int main(void) {
   a_split_cluster_is_refused();
   assignments_are_counted();
   an_exact_test_reports_failed_evaluations();
   threads_that_share_a_design_get_the_same_sample();
+  a_million_participants_are_counted_and_sampled();
   puts("The C tests passed.");
 }
