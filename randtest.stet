@@ -1,6 +1,6 @@
 // Randomization tests that follow the way a trial's treatments were assigned.
 
-import ./src/assignment { Label }
+import ./src/assignment { Assignment, Label, has_same_counts }
 import ./src/binomial
 import ./src/design { Design }
 import ./src/evaluation { evaluate, tally_all, tally_sample }
@@ -70,6 +70,24 @@ export fn TestProblem.message(self) -> Text {
 // them until it returns. It returns NaN if it fails. The first call is for the real assignment.
 export fn run(design: Design, plan: Plan, statistic: fn([Label]) -> F64) -> Report
     fails TestProblem {
+  // Every assignment keeps each block's group counts.
+  claim before evaluate(used, asked, _) {
+    identical(used, design) and has_same_counts(asked, design.real)
+  }
+
+  // An exact test evaluates every such assignment, and none twice.
+  spec is_exact = design.count() is some(count) and count <= plan.exact_limit
+  claim if succeeds { (result.method == :exact) == is_exact }
+  claim if succeeds and is_exact {
+    every allowed: Assignment {
+      if has_same_counts(allowed, design.real) { evaluate(assignment: allowed) called }
+    }
+  }
+
+  claim before evaluate(_, asked, _) {
+    if is_exact { not evaluate(assignment: asked) called }
+  }
+
   plan.validate()
   method = plan.method_for(design.count()) else fail :too_many_assignments
 
