@@ -3,7 +3,9 @@
 import ./src/assignment { Assignment, Label, has_same_counts }
 import ./src/binomial
 import ./src/design { Design }
-import ./src/evaluation { evaluate, tally_all, tally_sample }
+import ./src/evaluation {
+  evaluate, extreme_evaluations, failed_evaluations, tally_all, tally_sample,
+}
 import ./src/tally { Bounds, Comparison, Tail, Tally, default_tie_tolerance }
 
 // How to run a test.
@@ -86,6 +88,32 @@ export fn run(design: Design, plan: Plan, statistic: fn([Label]) -> F64) -> Repo
 
   claim before evaluate(_, asked, _) {
     if is_exact { not evaluate(assignment: asked) called }
+  }
+
+  // The others are compared with the statistic of the real assignment.
+  claim if succeeds {
+    any evaluate(_, asked, _) returned answer { asked == design.real and answer == result.observed }
+  }
+
+  // The p-value is a share of all the evaluations, in which ties count and failures raise the top.
+  claim if succeeds {
+    extreme = extreme_evaluations(Comparison {
+      tail: plan.tail,
+      observed: result.observed,
+      tie_tolerance: result.tie_tolerance,
+    })
+
+    result.tally.failed == failed_evaluations()
+      and result.p_value.low == F64(extreme) / F64(evaluate.calls.size)
+      and result.p_value.high == F64(extreme + failed_evaluations()) / F64(evaluate.calls.size)
+  }
+
+  // It's never zero.
+  claim if succeeds { 0.0 < result.p_value.low <= result.p_value.high <= 1.0 }
+
+  // A usable plan gets a report, unless the real assignment's evaluation fails.
+  claim if plan.validate() succeeds and (is_exact or plan.samples > 0) {
+    succeeds or (evaluate.calls.size == 1 and failed_evaluations() == 1)
   }
 
   plan.validate()

@@ -12,6 +12,25 @@ pub fn evaluate(design: Design, assignment: Assignment, statistic: fn([Label]) -
   statistic(design.labels(assignment))
 }
 
+// How many of the evaluations so far have failed.
+pub spec fn failed_evaluations() -> Int {
+  evaluate.calls.count(call => call.result is some(statistic) and statistic.is_nan())
+}
+
+// How many of the evaluations so far were at least as extreme as the real result.
+pub spec fn extreme_evaluations(comparison: Comparison) -> Int {
+  evaluate.calls.count(call => call.result is some(statistic) and comparison.is_extreme(statistic))
+}
+
+// True if the tally has the real assignment, and each evaluation since.
+spec fn is_up_to_date(tally: Tally, comparison: Comparison) -> Bool {
+  tally.tied >= 1
+    and tally.failed == failed_evaluations()
+    and tally.more_extreme + tally.tied == 1 + extreme_evaluations(comparison)
+    and tally.more_extreme + tally.tied + tally.less_extreme + tally.failed
+      == 1 + evaluate.calls.size
+}
+
 // Tallies every allowed assignment. The real one has been evaluated already, so it's skipped.
 pub fn tally_all(design: Design, comparison: Comparison, statistic: fn([Label]) -> F64) -> Tally {
   claim before evaluate(_, asked, _) { has_same_counts(asked, design.real) }
@@ -25,8 +44,11 @@ pub fn tally_all(design: Design, comparison: Comparison, statistic: fn([Label]) 
     }
   }
 
+  claim is_up_to_date(result, comparison)
+
   var tally = Tally {}, assignment = design.real.first()
   loop {
+    invariant is_up_to_date(tally, comparison)
     invariant has_same_counts(assignment, design.real)
     invariant every other: Assignment {
       if has_same_counts(other, design.real) and other != design.real {
@@ -60,9 +82,11 @@ pub fn tally_sample(
 ) -> Tally {
   require samples >= 0
   claim before evaluate(_, asked, _) { has_same_counts(asked, design.real) }
+  claim is_up_to_date(result, comparison) and evaluate.calls.size == samples
 
   var tally = Tally {}, assignment = copy design.real, rng = random.new(seed)
-  for _ in 0..samples {
+  for drawn in 0..samples {
+    invariant is_up_to_date(tally, comparison) and evaluate.calls.size == drawn
     invariant has_same_counts(assignment, design.real)
 
     assignment.shuffle(edit rng)

@@ -20,24 +20,35 @@ pub fn default_tie_tolerance(observed: F64) -> F64 {
   if observed.is_finite() { relative_tolerance * max(1.0, observed.abs()) } else { 0.0 }
 }
 
-// NaN stands for a failed evaluation. An infinity is a real answer, as an odds ratio may be.
-pub fn Comparison.judge(self, statistic: F64) -> Verdict {
-  if statistic.is_nan() { return :failed }
-
-  score = extremeness(@tail, statistic)
-  real_score = extremeness(@tail, @observed)
-
-  // Equal infinities need the first test, since their difference is NaN.
-  if score == real_score or (score - real_score).abs() <= @tie_tolerance { return :tied }
-  if score > real_score { :more_extreme } else { :less_extreme }
+// True if a statistic is at or beyond the real result, or within the tolerance of it.
+pub spec fn Comparison.is_extreme(self, statistic: F64) -> Bool {
+  match @tail {
+    :greater => statistic >= @observed or (statistic - @observed).abs() <= @tie_tolerance
+    :less => statistic <= @observed or (statistic - @observed).abs() <= @tie_tolerance
+    :two_sided => statistic.abs() >= @observed.abs()
+      or (statistic.abs() - @observed.abs()).abs() <= @tie_tolerance
+  }
 }
 
-fn extremeness(tail: Tail, statistic: F64) -> F64 {
-  match tail {
-    :two_sided => statistic.abs()
-    :greater => statistic
-    :less => -statistic
+// NaN stands for a failed evaluation. An infinity is a real answer, as an odds ratio may be.
+pub fn Comparison.judge(self, statistic: F64) -> Verdict {
+  claim (result == :failed) == statistic.is_nan()
+  claim (result is :more_extreme | :tied) == @is_extreme(statistic)
+  claim if statistic == @observed { result == :tied }
+
+  if statistic.is_nan() { return :failed }
+
+  (value, real) = if @tail == :two_sided {
+    (statistic.abs(), @observed.abs())
+  } else {
+    (statistic, @observed)
   }
+
+  // Equal infinities need the first test, since their difference is NaN.
+  if value == real or (value - real).abs() <= @tie_tolerance { return :tied }
+
+  is_beyond = if @tail == :less { value < real } else { value > real }
+  if is_beyond { :more_extreme } else { :less_extreme }
 }
 
 // A range of probabilities, including both ends.
@@ -69,6 +80,8 @@ export fn Tally.total(self) -> Int { @more_extreme + @tied + @less_extreme + @fa
 
 // Returns the share that's extreme if none of the failed evaluations was, and if all of them were.
 pub fn Tally.share(self) -> Bounds {
+  claim if @tied > 0 { 0.0 < result.low <= result.high <= 1.0 }
+
   total = F64(@total())
   Bounds { low: F64(@extreme()) / total, high: F64(@extreme() + @failed) / total }
 }
