@@ -49,14 +49,92 @@ pub type Design {
   assignment_count: Nat,
 }
 
+spec fn Trial.share_a_cluster(self, a: Int, b: Int) -> Bool {
+  if @clusters.size == 0 { a == b } else { @clusters.get(a) == @clusters.get(b) }
+}
+
+spec fn Trial.share_a_block(self, a: Int, b: Int) -> Bool {
+  @strata.get(a) == @strata.get(b) and @blocks.get(a) == @blocks.get(b)
+}
+
+spec fn Trial.is_well_formed(self) -> Bool {
+  size = @labels.size
+  if size == 0 { return false }
+  if any column in [@strata, @blocks, @clusters] { column.size != 0 and column.size != size } {
+    return false
+  }
+
+  every a in 0..size {
+    every b in 0..size {
+      if @share_a_cluster(a, b) { @share_a_block(a, b) and @labels[a] == @labels[b] }
+    }
+  }
+}
+
+// True if participants share a unit, or a block, just when they did in the trial.
+spec fn has_same_groups(trial: Trial, units: [Unit]) -> Bool {
+  every a in 0..units.size {
+    every b in 0..units.size {
+      (units[a] == units[b]) == trial.share_a_cluster(a, b)
+        and (units[a].block == units[b].block) == trial.share_a_block(a, b)
+    }
+  }
+}
+
+// True if each participant's unit has that participant's label.
+spec fn gives_labels(blocks: [List<Label>], units: [Unit], labels: [Label]) -> Bool {
+  every participant, unit in units {
+    unit.block < blocks.size
+      and unit.position < blocks[unit.block].size
+      and labels.get(participant) == blocks[unit.block][unit.position]
+  }
+}
+
+spec fn has_no_empty_unit(blocks: [List<Label>], units: [Unit]) -> Bool {
+  every block in 0..blocks.size {
+    every position in 0..blocks[block].size {
+      any unit in units { unit.block == block and unit.position == position }
+    }
+  }
+}
+
 // Checks a trial and works out its design, which keeps no pointer to the columns.
 export fn Design.new(trial: Trial) -> Design fails DesignProblem {
+  claim succeeds == trial.is_well_formed()
+
+  // The design's units are the trial's clusters, in the trial's blocks, with their real labels.
+  claim if succeeds {
+    result.units.size == trial.labels.size and has_same_groups(trial, result.units)
+  }
+
+  claim if succeeds { gives_labels(result.real.blocks, result.units, trial.labels) }
+  claim if succeeds { has_no_empty_unit(result.real.blocks, result.units) }
+
   if trial.labels.is_empty() { fail :no_participants }
   if not trial.has_whole_columns() { fail :wrong_column_size }
 
   var blocks = List<List<Label>>(), units = List<Unit>()
   var block_numbers = Map<(Int, Int), Size>(), first_members = Map<Int, Size>()
   for participant, label in trial.labels {
+    invariant units.size == participant
+    invariant gives_labels(blocks, units, trial.labels)
+    invariant has_no_empty_unit(blocks, units)
+    invariant every id, first in first_members {
+      first < participant and trial.cluster_of(first) == id
+    }
+
+    invariant every id, block in block_numbers {
+      block < blocks.size
+        and every other_id, other in block_numbers { other_id == id or other != block }
+    }
+
+    invariant every earlier in 0..participant {
+      first_members.has(trial.cluster_of(earlier))
+        and block_numbers.get(trial.block_of(earlier)) == units[earlier].block
+    }
+
+    invariant has_same_groups(trial, units)
+
     cluster = trial.cluster_of(participant)
     block_id = trial.block_of(participant)
     if first_members.get(cluster) is some(first) {
@@ -97,7 +175,17 @@ pub fn Design.smallest_p_value(self) -> F64 {
 
 // Returns each participant's label under an assignment, in the order of the trial's columns.
 pub fn Design.labels(self, assignment: Assignment) -> List<Label> {
+  claim result.size == @units.size and gives_labels(assignment.blocks, @units, result)
+
   @units.map(unit => assignment.blocks[unit.block][unit.position])
+}
+
+// Whatever the assignment, the members of a cluster get the same label.
+pub proof fn clusters_stay_together(trial: Trial, assignment: Assignment, a: Size, b: Size) {
+  require a < trial.clusters.size, b < trial.clusters.size, trial.clusters[a] == trial.clusters[b]
+  claim if Design.new(trial) returns design and design.labels(assignment) returns labels {
+    labels[a] == labels[b]
+  }
 }
 
 fn Trial.has_whole_columns(self) -> Bool {
