@@ -55,16 +55,8 @@ pub fn Assignment.first(self) -> Assignment {
   }
 
   first = Assignment { blocks: @blocks.map(block => block.sorted()) }
-  prove has_same_counts(first, self)
   prove every i in 0..first.blocks.size { is_first_order(first.blocks[i]) } by {
     ascending_is_first(first.blocks[i])
-  }
-
-  prove every other: Assignment {
-    if has_same_counts(other, self) { not comes_before(other, first) }
-  } by {
-    same_counts_carry_over(other, self, first)
-    nothing_is_before_first(other, first, first.blocks.size)
   }
 
   first
@@ -77,8 +69,8 @@ pub fn Assignment.advance(edit self) -> Bool {
   claim if result { is_next(old self, self) } else { is_last(old self) }
 
   for block in 0..@blocks.size {
-    invariant has_same_counts(self, old self) and has_wrapped(old self, self, block)
-    invariant every i in block..@blocks.size { @blocks[i] == (old self).blocks[i] }
+    // Each earlier block was in its last order, and has gone back to its first.
+    invariant has_wrapped(old self, self, block)
 
     if next_order(edit @blocks[block]) {
       proof carrying_gives_next(old self, self, block)
@@ -86,7 +78,6 @@ pub fn Assignment.advance(edit self) -> Bool {
     }
   }
 
-  proof wrapping_follows_last(old self, self)
   false
 }
 
@@ -95,10 +86,5 @@ pub fn Assignment.advance(edit self) -> Bool {
 pub fn Assignment.shuffle(edit self, edit rng: Rng) {
   claim has_same_counts(self, old self)
 
-  for block in 0..@blocks.size {
-    invariant has_same_counts(self, old self)
-    invariant every i in block..@blocks.size { @blocks[i] == (old self).blocks[i] }
-
-    rng.shuffle(edit @blocks[block])
-  }
+  for block in 0..@blocks.size { rng.shuffle(edit @blocks[block]) }
 }

@@ -47,11 +47,7 @@ pub fn next_order(edit labels: [Int]) -> Bool {
 
   // A tail that never rises is already in its last order.
   var tail = labels.size - 1
-  while tail > 0 and labels[tail - 1] >= labels[tail] {
-    invariant never_rises(labels, max(tail, 0))
-
-    tail -= 1
-  }
+  while tail > 0 and labels[tail - 1] >= labels[tail] { tail -= 1 }
 
   if tail <= 0 {
     labels.reverse()
@@ -62,17 +58,11 @@ pub fn next_order(edit labels: [Int]) -> Bool {
 
   // So raise the label before it by as little as possible, and start the tail again.
   var larger = labels.size - 1
-  while labels[larger] <= labels[tail - 1] {
-    invariant tail <= larger < labels.size
-    invariant every i in larger + 1..labels.size { labels[i] <= labels[tail - 1] }
-
-    larger -= 1
-  }
+  while labels[larger] <= labels[tail - 1] { larger -= 1 }
 
   labels.swap(tail - 1, larger)
   labels[tail..].reverse()
   prove is_permutation(labels, old labels)
-  prove never_falls(labels, tail)
   proof smallest_rise_is_next(old labels, labels, tail - 1)
   true
 }

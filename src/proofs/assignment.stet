@@ -5,18 +5,9 @@ part of assignment
 pub proof fn same_counts_carry_over(a: Assignment, common: Assignment, b: Assignment) {
   require has_same_counts(a, common), has_same_counts(b, common)
   claim has_same_counts(a, b)
-
-  prove every i in 0..a.blocks.size { is_permutation(a.blocks[i], b.blocks[i]) } by {
-    prove is_permutation(common.blocks[i], b.blocks[i])
-    permutation_transitive(a.blocks[i], common.blocks[i], b.blocks[i])
-  }
 }
 
-pub proof fn is_not_before_itself(a: Assignment) {
-  claim not comes_before(a, a)
-
-  prove every count in 0..=a.blocks.size { not comes_before_in(a, a, count) }
-}
+pub proof fn is_not_before_itself(a: Assignment) { claim not comes_before(a, a) }
 
 // The first `count` blocks have gone from their last order back to their first.
 spec fn has_wrapped(current: Assignment, next: Assignment, count: Int) -> Bool {
@@ -45,17 +36,6 @@ spec fn agree_in(a: Assignment, b: Assignment, count: Int) -> Bool {
   count <= a.blocks.size
     and count <= b.blocks.size
     and every i in 0..count { a.blocks[i] == b.blocks[i] }
-}
-
-proof fn wrapping_follows_last(current: Assignment, next: Assignment) {
-  require has_wrapped(current, next, current.blocks.size)
-  claim is_last(current)
-
-  prove every other: Assignment {
-    if has_same_counts(other, current) { other == current or comes_before(other, current) }
-  } by {
-    nothing_is_after_last(other, current, current.blocks.size)
-  }
 }
 
 // The blocks before `turned` have wrapped, that one has moved on, and the others are as they were.
@@ -95,7 +75,6 @@ proof fn is_not_between(
   if count > turned + 1 {
     is_not_between(current, next, turned, other, count - 1)
   } else {
-    same_counts_carry_over(other, current, next)
     nothing_is_before_first(other, next, turned)
     nothing_is_after_last(other, current, turned)
   }

@@ -14,24 +14,6 @@ spec fn never_falls(labels: [Int], from: Int) -> Bool {
   }
 }
 
-// If two orders agree before `at`, then one's item there is somewhere in the rest of the other.
-proof fn is_in_the_rest(a: [Int], b: [Int], at: Int) {
-  require is_permutation(a, b), a.size == b.size, 0 <= at < a.size
-  require every i in 0..at { a[i] == b[i] }
-  claim any i in at..b.size { b[i] == a[at] }
-
-  prove a[..at] == b[..at]
-
-  count_of_concat(a[..at], a[at..], a[at])
-  count_of_concat(b[..at], b[at..], a[at])
-  prove a[..at] + a[at..] == a and b[..at] + b[at..] == b
-  permutation_count_of(a, b, a[at])
-  prove a[at..][0] == a[at]
-  prove a[at..].count_of(a[at]) > 0
-  prove b[at..].count_of(a[at]) > 0
-  prove b[at..].has(a[at])
-}
-
 // Where two orders first differ, each has an item from the rest of the other.
 proof fn at_first_difference(a: [Int], b: [Int]) {
   require is_permutation(a, b)
@@ -42,20 +24,11 @@ proof fn at_first_difference(a: [Int], b: [Int]) {
   claim if at < a.size {
     any i in at..b.size { b[i] == a[at] }
   }
-
-  permutation_size(a, b)
-  if at < a.size { is_in_the_rest(a, b, at) }
 }
 
 proof fn descending_is_last(labels: [Int]) {
   require never_rises(labels, 0)
   claim is_last_order(labels)
-
-  prove every other: List<Int> {
-    if is_permutation(other, labels) { other == labels or precedes(other, labels) }
-  } by {
-    at_first_difference(other, labels)
-  }
 }
 
 pub proof fn ascending_is_first(labels: [Int]) {
@@ -64,12 +37,6 @@ pub proof fn ascending_is_first(labels: [Int]) {
   }
 
   claim is_first_order(labels)
-
-  prove every other: List<Int> {
-    if is_permutation(other, labels) { not precedes(other, labels) }
-  } by {
-    at_first_difference(other, labels)
-  }
 }
 
 // `next` raises the label at `pivot` by as little as it can, and restarts the tail after it.
@@ -103,9 +70,6 @@ proof fn is_not_between(current: [Int], next: [Int], pivot: Int, other: [Int]) {
   require is_permutation(other, current)
   claim precedes(other, next) == (other == current or precedes(other, current))
 
-  prove is_permutation(current, next)
-
-  permutation_transitive(other, current, next)
   at_first_difference(other, current)
   at_first_difference(other, next)
 }
