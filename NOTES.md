@@ -13,3 +13,13 @@
 4. A sampled probability is never zero.
 5. An evaluation that fails is never dropped. It's reported, and the bounds cover whatever it might have been.
 6. Sampling favors no assignment, and its interval covers the exact answer at least as often as it says.
+
+## Other rules
+- If the statistic fails on the real assignment, the test fails with `real_evaluation_failed`, since there's nothing to compare with.
+- Only NaN is a failure. An infinite statistic is compared like any other, and ties with an equal one.
+- The first call of the statistic is for the real assignment. A plan that's refused makes no call.
+- A design with more assignments than `exact_limit` is refused if `samples` is 0.
+- Samples are drawn with replacement, so one may repeat or be the real assignment. The draws depend on the seed and on the order of the rows.
+- Block ids are local to a stratum, but a cluster id means one cluster in the whole trial. In a trial with clusters, someone who was randomized alone needs an id of their own.
+- A block whose units all have one label is accepted, and never changes.
+- An interval's low end is raised to 1 / (number of assignments), the least that an exact p-value can be. That's rounded down for a count of 2^63 or more, but never below 2.2e-308. The interval is then stretched, if need be, to contain `p_value`.
