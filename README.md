@@ -56,7 +56,7 @@ int main(void) {
 | `p_value.high` | The same, with every failed evaluation counted as extreme. Quote this one. |
 | `confidence_interval` | For a sample, a Clopper-Pearson interval for the exact p-value, widened for failures in the same way. For an exact test, it equals `p_value`. |
 
-Threads can share a design. The library spends about 0.1 µs on each assignment of 30 participants, 2 µs for a thousand, and 12 ms for a million.
+Threads can share a design. One that makes a design or prints its count needs a little over 1 MiB of stack. The library spends about 0.1 µs on each assignment of 30 participants, 2 µs for a thousand, and 12 ms for a million.
 
 ## What's proved
 These hold for every call that returns.
