@@ -90,10 +90,22 @@ export fn run(design: Design, plan: Plan, statistic: fn([Label]) -> F64) -> Repo
     if is_exact { not evaluate(assignment: asked) called }
   }
 
+  // A sampled test evaluates the real assignment, and as many draws as the plan asks for.
+  claim if succeeds and not is_exact { evaluate.calls.size == 1 + plan.samples }
+
   // The others are compared with the statistic of the real assignment.
   claim if succeeds {
     any evaluate(_, asked, _) returned answer { asked == design.real and answer == result.observed }
   }
+
+  // The tolerance is the plan's, or else the default. It's never negative, infinite or NaN.
+  claim if succeeds {
+    size = result.observed.abs()
+    by_default = if not size.is_finite() { 0.0 } else if size > 1.0 { 1e-10 * size } else { 1e-10 }
+    result.tie_tolerance == (plan.tie_tolerance else by_default)
+  }
+
+  claim if succeeds { 0.0 <= result.tie_tolerance < F64.infinity() }
 
   // The p-value is a share of all the evaluations, in which ties count and failures raise the top.
   claim if succeeds {
@@ -111,10 +123,14 @@ export fn run(design: Design, plan: Plan, statistic: fn([Label]) -> F64) -> Repo
   // It's never zero.
   claim if succeeds { 0.0 < result.p_value.low <= result.p_value.high <= 1.0 }
 
-  // A usable plan gets a report, unless the real assignment's evaluation fails.
-  claim if plan.validate() succeeds and (is_exact or plan.samples > 0) {
+  // A usable plan gets a report, unless the real assignment's evaluation fails. Any other is
+  // refused before the statistic is called.
+  spec is_usable = plan.is_valid() and (is_exact or plan.samples > 0)
+  claim if is_usable {
     succeeds or (evaluate.calls.size == 1 and failed_evaluations() == 1)
   }
+
+  claim if not is_usable { fails and evaluate never called }
 
   plan.validate()
   method = plan.method_for(design.count()) else fail :too_many_assignments
@@ -138,7 +154,15 @@ export fn run(design: Design, plan: Plan, statistic: fn([Label]) -> F64) -> Repo
   Report { method, observed, tie_tolerance, tally, p_value, confidence_interval }
 }
 
+spec fn Plan.is_valid(self) -> Bool {
+  @exact_limit >= 0
+    and (@samples == 0 or (@samples > 0 and 0.0 < @confidence < 1.0))
+    and 0.0 <= (@tie_tolerance else 0.0) < F64.infinity()
+}
+
 fn Plan.validate(self) fails TestProblem {
+  claim succeeds == @is_valid()
+
   if @exact_limit < 0 or @samples < 0 { fail :negative_count }
   if @samples > 0 and not (0.0 < @confidence < 1.0) { fail :bad_confidence }
   if @tie_tolerance is some(tolerance) and not (tolerance.is_finite() and tolerance >= 0.0) {

@@ -25,6 +25,18 @@ test "the plan's tail and tolerance decide what's extreme" {
   expect lenient.p_value == exactly(17.0 / 70.0)
 }
 
+test "the default tolerance grows with the real result, and a plan's 0 turns it off" {
+  // Getting three cups right falls short of the real result by one part in 10^11.
+  scale = each(1.0, 1e20)
+  scores = [0.0, 0.0, 0.0, scale * (1.0 - 1e-11), scale]
+  report = run(tea_tasting(), exact, labels => scores[labels[..4].sum()])
+  expect report.tie_tolerance == 1e-10 * scale and report.tally.tied == 17
+
+  plan = Plan { ..exact, tie_tolerance: 0.0 }
+  strict = run(tea_tasting(), plan, labels => scores[labels[..4].sum()])
+  expect strict.tie_tolerance == 0.0 and strict.tally.tied == 1
+}
+
 test "failed evaluations widen an exact p-value" {
   report = run(tea_tasting(), exact, labels => if cups_right(labels) == 1.0 {
     F64.nan()
