@@ -1,7 +1,7 @@
 // Reads a trial's design from the caller's columns.
 
 import big { Nat }
-import ./assignment { Assignment, Label }
+import ./assignment { Assignment, Label, has_same_counts }
 import ./counting { count_assignments }
 
 // A trial, as columns with one entry for each participant, in any order. Ids can be any numbers.
@@ -48,6 +48,7 @@ pub type Design {
   units: List<Unit>,
   assignment_count: Nat,
 }
+  claim has_no_empty_unit(@real.blocks, @units)
 
 spec fn Trial.share_a_cluster(self, a: Int, b: Int) -> Bool {
   if @clusters.size == 0 { a == b } else { @clusters.get(a) == @clusters.get(b) }
@@ -90,6 +91,11 @@ spec fn gives_labels(blocks: [List<Label>], units: [Unit], labels: [Label]) -> B
   }
 }
 
+// True if these are the participants' labels under that assignment.
+pub spec fn Design.has_labels(self, assignment: Assignment, labels: [Label]) -> Bool {
+  labels.size == @units.size and gives_labels(assignment.blocks, @units, labels)
+}
+
 spec fn has_no_empty_unit(blocks: [List<Label>], units: [Unit]) -> Bool {
   every block in 0..blocks.size {
     every position in 0..blocks[block].size {
@@ -108,7 +114,6 @@ export fn Design.new(trial: Trial) -> Design fails DesignProblem {
   }
 
   claim if succeeds { gives_labels(result.real.blocks, result.units, trial.labels) }
-  claim if succeeds { has_no_empty_unit(result.real.blocks, result.units) }
 
   if trial.labels.is_empty() { fail :no_participants }
   if not trial.has_whole_columns() { fail :wrong_column_size }
@@ -175,7 +180,7 @@ pub fn Design.smallest_p_value(self) -> F64 {
 
 // Returns each participant's label under an assignment, in the order of the trial's columns.
 pub fn Design.labels(self, assignment: Assignment) -> List<Label> {
-  claim result.size == @units.size and gives_labels(assignment.blocks, @units, result)
+  claim @has_labels(assignment, result)
 
   @units.map(unit => assignment.blocks[unit.block][unit.position])
 }
@@ -186,6 +191,14 @@ pub proof fn clusters_stay_together(trial: Trial, assignment: Assignment, a: Siz
   claim if Design.new(trial) returns design and design.labels(assignment) returns labels {
     labels[a] == labels[b]
   }
+}
+
+// Different assignments look different to the caller, since every unit has a participant. So an
+// exact test, which repeats no assignment, never shows the statistic the same labels twice.
+pub proof fn labels_show_assignment(design: Design, a: Assignment, b: Assignment, labels: [Label]) {
+  require has_same_counts(a, design.real), has_same_counts(b, design.real)
+  require design.has_labels(a, labels), design.has_labels(b, labels)
+  claim a == b
 }
 
 fn Trial.has_whole_columns(self) -> Bool {

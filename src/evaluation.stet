@@ -7,7 +7,8 @@ import ./assignment {
 import ./design { Design }
 import ./tally { Comparison, Tally }
 
-// The only place that calls the caller's statistic.
+// The only place that calls the caller's statistic. Its claims are in proved.stet, where they can
+// name those calls.
 pub fn evaluate(design: Design, assignment: Assignment, statistic: fn([Label]) -> F64) -> F64 {
   statistic(design.labels(assignment))
 }

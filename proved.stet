@@ -1,0 +1,59 @@
+// What the caller's statistic sees, and what becomes of its answers. Nothing here is built.
+//
+// A function can't make claims about the calls of its own callback, so `run` makes its claims about
+// `evaluate`. Here a port stands in for the statistic. It may give any answer at any time, and
+// these claims see each of its calls, even one that doesn't go through `evaluate`.
+
+import ./randtest { Plan, Report, run }
+import ./src/assignment { Assignment, Label, has_same_counts }
+import ./src/design { Design, Trial }
+import ./src/evaluation { evaluate }
+
+pub port Caller {
+  statistic(labels: [Label]) -> F64
+}
+
+// An evaluation is one call, with that assignment's labels, and its answer is used unchanged.
+pub fn evaluate_for_caller(design: Design, assignment: Assignment) -> F64 {
+  claim Caller.statistic.calls.size == 1
+  claim before Caller.statistic(labels) { design.has_labels(assignment, labels) }
+  claim last Caller.statistic returned answer and identical(answer, result)
+
+  evaluate(design, assignment, labels => Caller.statistic(labels))
+}
+
+pub fn test_design(design: Design, plan: Plan) -> Report {
+  // The answers that `run` uses are just those that the statistic gave, in order.
+  claim identical(
+    Caller.statistic.calls.map(call => call.result),
+    evaluate.calls.map(call => call.result),
+  )
+
+  // The statistic only gets the labels of an assignment that keeps each block's group counts.
+  claim before Caller.statistic(labels) {
+    any allowed: Assignment {
+      has_same_counts(allowed, design.real) and design.has_labels(allowed, labels)
+    }
+  }
+
+  run(design, plan, labels => Caller.statistic(labels))
+}
+
+pub fn test_trial(trial: Trial, plan: Plan) -> Report {
+  // Every participant gets a label, and the members of a cluster get the same one.
+  claim before Caller.statistic(labels) {
+    labels.size == trial.labels.size and keeps_together(trial.clusters, labels)
+  }
+
+  // The first call has the trial's real labels, and its answer is the real result.
+  claim before Caller.statistic(labels) { Caller.statistic called or labels == trial.labels }
+  claim if succeeds { Caller.statistic.calls.first()?.result == result.observed }
+
+  run(Design.new(trial), plan, labels => Caller.statistic(labels))
+}
+
+spec fn keeps_together(clusters: [Int], labels: [Label]) -> Bool {
+  every a in 0..clusters.size {
+    every b in 0..clusters.size { clusters[a] != clusters[b] or labels.get(a) == labels.get(b) }
+  }
+}
