@@ -2,8 +2,9 @@
 
 import big { Nat }
 import ./assignment { Assignment, Label }
+import ./listing { all_reorderings, allowed_assignments, orders_ending_in }
 
-part proofs/counting
+part proofs/counting, proofs/multinomial
 
 spec fn factorial(n: Int) -> Int {
   claim result >= 1
@@ -37,7 +38,7 @@ spec fn denominator(blocks: [List<Label>]) -> Int {
 // A block of n units, in groups of a, b, ..., has n! / (a! b! ...) orders. Canceling prime factors
 // first means that no big number is ever divided.
 pub fn count_assignments(assignment: Assignment) -> Nat {
-  claim result.value() * denominator(assignment.blocks) == numerator(assignment.blocks)
+  claim result.value() == allowed_assignments(assignment).size
 
   var exponents = factorial_exponents(assignment)
   reduce_to_primes(edit exponents)
@@ -53,6 +54,8 @@ pub fn count_assignments(assignment: Assignment) -> Nat {
     if exponents[n] != 0 { factors.push(Nat.from_u64(u64(n)).pow(exponents[n])) }
   }
 
+  proof number_of_reorderings(assignment.blocks)
+  prove product_of(factors) * denominator(assignment.blocks) == numerator(assignment.blocks)
   product(factors)
 }
 

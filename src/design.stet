@@ -3,6 +3,7 @@
 import big { Nat }
 import ./assignment { Assignment, Label, has_same_counts }
 import ./counting { count_assignments }
+import ./listing { allowed_assignments }
 
 // A trial, as columns with one entry for each participant, in any order. Ids can be any numbers.
 // Leave a column empty if the trial didn't use it.
@@ -49,6 +50,7 @@ pub type Design {
   assignment_count: Nat,
 }
   claim has_no_empty_unit(@real.blocks, @units)
+  claim @assignment_count.value() == allowed_assignments(@real).size
 
 spec fn Trial.share_a_cluster(self, a: Int, b: Int) -> Bool {
   if @clusters.size == 0 { a == b } else { @clusters.get(a) == @clusters.get(b) }
@@ -166,10 +168,19 @@ export fn Design.new(trial: Trial) -> Design fails DesignProblem {
 }
 
 // Returns how many assignments the design allows, or none if that's 2^63 or more.
-export fn Design.count(self) -> Int? { Int.of(try @assignment_count.to_u64()) }
+export fn Design.count(self) -> Int? {
+  spec allowed = allowed_assignments(@real).size
+  claim if result is some(count) { count == allowed } else { allowed >= 1 << 63 }
+
+  Int.of(try @assignment_count.to_u64())
+}
 
 // Returns how many assignments the design allows, in decimal digits, however many that takes.
-export fn Design.count_text(self) -> Text { @assignment_count.decimal() }
+export fn Design.count_text(self) -> Text {
+  claim result == signed_decimal(allowed_assignments(@real).size)
+
+  @assignment_count.decimal()
+}
 
 // Returns a floor for an exact p-value, which always counts the real assignment. It's rounded down
 // for a huge design, but never below the smallest normal float, so that it can't become zero.
