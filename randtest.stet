@@ -6,6 +6,7 @@ import ./src/design { Design }
 import ./src/evaluation {
   evaluate, extreme_evaluations, failed_evaluations, tally_all, tally_sample,
 }
+import ./src/listing { allowed_assignments }
 import ./src/tally { Bounds, Comparison, Tail, Tally, default_tie_tolerance }
 
 // How to run a test.
@@ -78,7 +79,7 @@ export fn run(design: Design, plan: Plan, statistic: fn([Label]) -> F64) -> Repo
   }
 
   // An exact test evaluates every such assignment, and none twice.
-  spec is_exact = design.count() is some(count) and count <= plan.exact_limit
+  spec is_exact = allowed_assignments(design.real).size <= plan.exact_limit
   claim if succeeds { (result.method == :exact) == is_exact }
   claim if succeeds and is_exact {
     every allowed: Assignment {
@@ -90,8 +91,11 @@ export fn run(design: Design, plan: Plan, statistic: fn([Label]) -> F64) -> Repo
     if is_exact { not evaluate(assignment: asked) called }
   }
 
-  // A sampled test evaluates the real assignment, and as many draws as the plan asks for.
+  // That's as many as the library counts. A sampled test evaluates the real assignment, and as many
+  // draws as the plan asks for. Each evaluation is in the report's tally.
+  claim if succeeds and is_exact { design.count() == evaluate.calls.size }
   claim if succeeds and not is_exact { evaluate.calls.size == 1 + plan.samples }
+  claim if succeeds { result.tally.total() == evaluate.calls.size }
 
   // The others are compared with the statistic of the real assignment.
   claim if succeeds {

@@ -5,6 +5,7 @@ import ./assignment {
   Assignment, Label, comes_before, has_same_counts, is_not_before_itself, same_counts_carry_over,
 }
 import ./design { Design }
+import ./listing { allowed_assignments, first_position, next_position, position }
 import ./tally { Comparison, Tally }
 
 // The only place that calls the caller's statistic. Its claims are in proved.stet, where they can
@@ -45,10 +46,14 @@ pub fn tally_all(design: Design, comparison: Comparison, statistic: fn([Label]) 
     }
   }
 
+  claim evaluate.calls.size == allowed_assignments(design.real).size - 1
   claim is_up_to_date(result, comparison)
 
   var tally = Tally {}, assignment = design.real.first()
+  proof first_position(design.real, assignment)
   loop {
+    invariant evaluate.calls.size + Int(comes_before(design.real, assignment))
+      == position(design.real, assignment)
     invariant is_up_to_date(tally, comparison)
     invariant has_same_counts(assignment, design.real)
     invariant every other: Assignment {
@@ -68,7 +73,10 @@ pub fn tally_all(design: Design, comparison: Comparison, statistic: fn([Label]) 
       tally.record(comparison.judge(evaluate(design, assignment, statistic)))
     }
 
-    if not assignment.advance() { return tally }
+    spec visited = assignment
+    has_more = assignment.advance()
+    proof next_position(design.real, visited, assignment)
+    if not has_more { return tally }
   }
 }
 

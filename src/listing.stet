@@ -1,6 +1,9 @@
 // Lists every allowed assignment, for proofs. The length of that list is what a count has to be.
 
-import ./assignment { Assignment, Label, has_same_counts }
+import ./assignment {
+  Assignment, Label, comes_before, has_same_counts, is_last, is_next, is_not_before_itself,
+  same_counts_carry_over,
+}
 
 part proofs/listing
 
@@ -21,6 +24,11 @@ pub proof fn each_assignment_is_listed_once(real: Assignment, other: Assignment)
   only_reorderings_are_listed(real)
   each_reordering_is_listed_once(real.blocks, other.blocks)
   same_copies(all_reorderings(real.blocks), real, other)
+}
+
+// How many allowed assignments are visited before this one.
+pub spec fn position(real: Assignment, current: Assignment) -> Int {
+  allowed_assignments(real).count(other => comes_before(other, current))
 }
 
 // Every way to choose an order for each block.

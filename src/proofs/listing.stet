@@ -113,3 +113,34 @@ proof fn same_copies(lists: [List<List<Label>>], real: Assignment, other: Assign
 
   if lists.size > 0 { same_copies(lists[..lists.size - 1], real, other) }
 }
+
+pub proof fn first_position(real: Assignment, first: Assignment) {
+  require every other: Assignment {
+    if has_same_counts(other, real) { not comes_before(other, first) }
+  }
+
+  claim position(real, first) == 0
+}
+
+proof fn counting_one_more(others: [Assignment], current: Assignment) {
+  claim others.count(other => other == current or comes_before(other, current))
+    == others.count(other => comes_before(other, current)) + others.count_of(current)
+
+  is_not_before_itself(current)
+  if others.size > 0 { counting_one_more(others[..others.size - 1], current) }
+}
+
+pub proof fn next_position(real: Assignment, current: Assignment, next: Assignment) {
+  require has_same_counts(current, real)
+  claim if is_next(current, next) { position(real, next) == position(real, current) + 1 }
+  claim if is_last(current) {
+    allowed_assignments(real).size == position(real, current) + 1
+  }
+
+  prove every other in allowed_assignments(real) { has_same_counts(other, current) } by {
+    same_counts_carry_over(other, real, current)
+  }
+
+  each_assignment_is_listed_once(real, current)
+  counting_one_more(allowed_assignments(real), current)
+}
