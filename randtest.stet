@@ -113,12 +113,7 @@ export fn run(design: Design, plan: Plan, statistic: fn([Label]) -> F64) -> Repo
 
   // The p-value is a share of all the evaluations, in which ties count and failures raise the top.
   claim if succeeds {
-    extreme = extreme_evaluations(Comparison {
-      tail: plan.tail,
-      observed: result.observed,
-      tie_tolerance: result.tie_tolerance,
-    })
-
+    extreme = extreme_evaluations(comparison_for(plan, result))
     result.tally.failed == failed_evaluations()
       and result.p_value.low == F64(extreme) / F64(evaluate.calls.size)
       and result.p_value.high == F64(extreme + failed_evaluations()) / F64(evaluate.calls.size)
@@ -126,6 +121,25 @@ export fn run(design: Design, plan: Plan, statistic: fn([Label]) -> F64) -> Repo
 
   // It's never zero.
   claim if succeeds { 0.0 < result.p_value.low <= result.p_value.high <= 1.0 }
+
+  // Nor is the interval. It contains the p-value, and equals it in an exact test.
+  claim if succeeds {
+    0.0 < result.confidence_interval.low <= result.p_value.low
+      and result.p_value.high <= result.confidence_interval.high <= 1.0
+  }
+
+  claim if succeeds and is_exact { result.confidence_interval == result.p_value }
+
+  // A sample's interval runs from the lower limit if no failed draw was extreme to the upper limit
+  // if they all were. Each limit has half of the plan's risk.
+  claim if succeeds and not is_exact {
+    hits = extreme_evaluations(comparison_for(plan, result)) - 1
+    risk = (1.0 - plan.confidence) / 2.0
+    low = max(binomial.lower_limit(hits, plan.samples, risk), design.smallest_p_value())
+    high = binomial.upper_limit(hits + failed_evaluations(), plan.samples, risk)
+    result.confidence_interval.low == min(low, result.p_value.low)
+      and result.confidence_interval.high == max(high, result.p_value.high)
+  }
 
   // A usable plan gets a report, unless the real assignment's evaluation fails. Any other is
   // refused before the statistic is called.
@@ -156,6 +170,10 @@ export fn run(design: Design, plan: Plan, statistic: fn([Label]) -> F64) -> Repo
   }
 
   Report { method, observed, tie_tolerance, tally, p_value, confidence_interval }
+}
+
+spec fn comparison_for(plan: Plan, report: Report) -> Comparison {
+  Comparison { tail: plan.tail, observed: report.observed, tie_tolerance: report.tie_tolerance }
 }
 
 spec fn Plan.is_valid(self) -> Bool {
@@ -194,4 +212,24 @@ fn sampling_interval(tally: Tally, confidence: F64, floor: F64) -> Bounds {
   // A high floor or a low confidence could otherwise leave the estimate outside its own interval.
   estimate = tally.share()
   Bounds { low: min(low, estimate.low), high: max(high, estimate.high) }
+}
+
+// An interval starts where it would if no failed evaluation had been extreme, and ends where it
+// would if they all had.
+pub proof fn failures_count_both_ways(
+  tally: Tally,
+  none_extreme: Tally,
+  all_extreme: Tally,
+  confidence: F64,
+  floor: F64,
+) {
+  require none_extreme.failed == 0, all_extreme.failed == 0
+  require none_extreme.total() == tally.total(), none_extreme.extreme() == tally.extreme()
+  require all_extreme.total() == tally.total(), all_extreme.less_extreme == tally.less_extreme
+
+  claim if sampling_interval(tally, confidence, floor) returns interval
+      and sampling_interval(none_extreme, confidence, floor) returns lowest
+      and sampling_interval(all_extreme, confidence, floor) returns highest {
+    identical(interval.low, lowest.low) and identical(interval.high, highest.high)
+  }
 }

@@ -4,12 +4,15 @@
 // chance is below this limit in at most that share of samples.
 pub fn lower_limit(hits: Int, draws: Int, risk: F64) -> F64 {
   require 0 <= hits <= draws, 0.0 < risk <= 0.5
+  claim 0.0 <= result <= 1.0
 
   if hits == 0 { return 0.0 }
 
   // Bisect until no float is left between the ends.
   var low = 0.0, high = F64(hits) / F64(draws)
   loop {
+    invariant 0.0 <= low <= high <= 1.0
+
     middle = (low + high) / 2.0
     if middle <= low or middle >= high { return low }
     if probability_of_at_least(hits, draws, middle) <= risk { low = middle } else { high = middle }
@@ -18,6 +21,8 @@ pub fn lower_limit(hits: Int, draws: Int, risk: F64) -> F64 {
 
 // Returns the chance at which `hits` or fewer would come up with probability `risk`.
 pub fn upper_limit(hits: Int, draws: Int, risk: F64) -> F64 {
+  claim 0.0 <= result <= 1.0
+
   1.0 - lower_limit(draws - hits, draws, risk)
 }
 

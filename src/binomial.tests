@@ -36,3 +36,14 @@ test "each limit misses the true chance no more often than its risk" {
     }
   }
 }
+
+// This is why counting failed draws as hits can only widen an interval.
+test "one more hit raises both limits" (place: u32) {
+  for draws in [1, 2, 99, 9_999, 1_000_000] {
+    hits = Int(place) % draws
+    for risk in [1e-16, 0.005, 0.5] {
+      expect lower_limit(hits, draws, risk) < lower_limit(hits + 1, draws, risk)
+      expect upper_limit(hits, draws, risk) <= upper_limit(hits + 1, draws, risk)
+    }
+  }
+}

@@ -185,6 +185,9 @@ export fn Design.count_text(self) -> Text {
 // Returns a floor for an exact p-value, which always counts the real assignment. It's rounded down
 // for a huge design, but never below the smallest normal float, so that it can't become zero.
 pub fn Design.smallest_p_value(self) -> F64 {
+  claim result > 0.0
+  claim if @count() is some(count) { result == 1.0 / F64(count) }
+
   if @count() is some(count) { return 1.0 / F64(count) }
   max((1.0).ldexp(-@assignment_count.bit_length()), F64.smallest_normal())
 }

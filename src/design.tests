@@ -39,3 +39,10 @@ test "a count that doesn't fit in an Int is only given as text" {
   expect matched_pairs(64).count() is none
   expect matched_pairs(64).count_text() == "18446744073709551616"
 }
+
+test "the floor of a p-value is rounded down for a huge design, until floats run out" {
+  pairs = each(1, 62, 63, 64, 1000, 1022)
+  one_assignment = (0.5).powi(pairs)
+  expect one_assignment / 2.0 <= matched_pairs(pairs).smallest_p_value() <= one_assignment
+  expect matched_pairs(2000).smallest_p_value() == F64.smallest_normal()
+}
