@@ -121,6 +121,34 @@ test "if every draw fails, the interval says nothing" {
   expect sampling_interval(Tally { failed: 9 }, 0.95, 0.01) == Bounds { low: 0.01, high: 1.0 }
 }
 
+// Samples the tea tasting at 95%, with these answers for the real assignment and then each draw.
+fn sample_answers(answers: [F64]) -> Report {
+  plan = Plan { tail: :greater, samples: answers.size - 1, confidence: 0.95 }
+  var calls = 0
+  run(tea_tasting(), plan, _ => {
+    calls += 1
+    answers[calls - 1]
+  })
+}
+
+test "a sample's failed evaluations reach its tally, its p-value and its interval" {
+  nan = F64.nan()
+  report = sample_answers([2.0, nan, 3.0, 2.0, 1.0, nan, 3.0, 2.0, 1.0, 3.0, nan])
+  expect report.tally == Tally { more_extreme: 3, tied: 3, less_extreme: 2, failed: 3 }
+  expect report.p_value == Bounds { low: 6.0 / 11.0, high: 9.0 / 11.0 }
+
+  // These are the lower limit for 5 of 10, and the upper one for 8 of 10.
+  expect report.confidence_interval.low.is_near(0.187086, 1e-6)
+  expect report.confidence_interval.high.is_near(0.974789, 1e-6)
+}
+
+test "a sample whose draws all fail still has a report, which rules nothing out" {
+  report = sample_answers([2.0] + List.filled(9, F64.nan()))
+  expect report.tally == Tally { failed: 9 }
+  expect report.p_value == Bounds { low: 0.1, high: 1.0 }
+  expect report.confidence_interval == Bounds { low: 1.0 / 70.0, high: 1.0 }
+}
+
 test "an interval contains its estimate" (more_extreme: u16, less_extreme: u16, failed: u8) {
   tally = Tally { more_extreme, less_extreme, failed }
   for confidence in [1e-300, 0.1, 0.95, 1.0 - 1e-16] {

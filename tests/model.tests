@@ -4,7 +4,7 @@
 import random
 import /randtest { Plan, run }
 import /src/design { Design, Trial }
-import /src/tally { Tail }
+import /src/tally { Bounds, Tail }
 
 const arms = 3
 
@@ -115,6 +115,56 @@ test "the bounds hold the true p-value, whichever evaluations fail" (seed: u64, 
   expect report.tally.failed == failures and report.tally.total() == calls
   expect report.p_value.low <= true_p_value(people, tail) <= report.p_value.high
   expect (report.p_value.low < report.p_value.high) == (failures > 0)
+}
+
+fn contains(outer: Bounds, inner: Bounds) -> Bool {
+  outer.low <= inner.low and inner.high <= outer.high
+}
+
+test "a sample's bounds hold what they would have been, whichever draws fail" (
+  seed: u64,
+  tail: Tail,
+) {
+  people = make_people(seed)
+  plan = Plan { tail, samples: 40, seed }
+  whole = run(design_of(people), plan, labels => F64(score(people, labels)))
+
+  var rng = random.stream(seed, 1), calls = 0, failures = 0
+  failure_rate = rng.float()
+  report = run(design_of(people), plan, labels => {
+    calls += 1
+    if calls == 1 or not rng.chance(failure_rate) { return F64(score(people, labels)) }
+    failures += 1
+    F64.nan()
+  })
+
+  expect calls == 41 and report.tally.total() == calls and report.tally.failed == failures
+  expect contains(report.p_value, whole.p_value)
+  expect contains(report.confidence_interval, whole.confidence_interval)
+  expect (report.p_value == whole.p_value) == (failures == 0)
+}
+
+// Dropping these failures, or supposing that they're like the other draws, would miss the answer.
+test "90% intervals still cover the exact p-value if only one side's evaluations fail" {
+  do_extreme_ones_fail = each(true, false)
+  var covered = 0
+  for seed in 0..u64(100) {
+    people = make_people(seed)
+    real = score(people, people.map(person => person.label))
+    var rng = random.stream(seed, 1), calls = 0
+    plan = Plan { tail: :greater, samples: 200, seed, confidence: 0.9 }
+    report = run(design_of(people), plan, labels => {
+      calls += 1
+      statistic = score(people, labels)
+      may_fail = calls > 1 and (statistic >= real) == do_extreme_ones_fail
+      if may_fail and rng.chance(0.5) { F64.nan() } else { F64(statistic) }
+    })
+
+    interval = report.confidence_interval
+    if interval.low <= true_p_value(people, :greater) <= interval.high { covered += 1 }
+  }
+
+  expect covered >= 90
 }
 
 // Returns how often each assignment was drawn.

@@ -79,6 +79,32 @@ static void an_exact_test_reports_failed_evaluations(void) {
   randtest_drop_Design(&design);
 }
 
+// Gives the next of a list of answers, whatever the labels are.
+static double next_answer(void *context, randtest_IntSlice labels) {
+  (void)labels;
+  const double **answer = context;
+  return *(*answer)++;
+}
+
+static void a_sampled_test_reports_failed_evaluations(void) {
+  randtest_Design design = tea_tasting();
+  randtest_Plan plan = {.tail = randtest_Tail_greater, .samples = 10, .confidence = 0.95};
+  // Arithmetic may give a NaN of either sign.
+  const double answers[] = {2, NAN, 3, 2, 1, -NAN, INFINITY, 2, -INFINITY, 3, NAN};
+  const double *next = answers;
+  randtest_ReportOrTestProblem result = randtest_run(&design, &plan, next_answer, &next);
+  assert(result.kind == randtest_ReportOrTestProblem_ok && next == answers + 11);
+
+  randtest_Tally tally = result.ok.tally;
+  assert(tally.more_extreme == 3 && tally.tied == 3 && tally.less_extreme == 2);
+  assert(tally.failed == 3);
+  assert(result.ok.p_value.low == 6.0 / 11 && result.ok.p_value.high == 9.0 / 11);
+  // These are the lower limit for 5 of 10, and the upper one for 8 of 10.
+  assert(fabs(result.ok.confidence_interval.low - 0.187086) < 1e-6);
+  assert(fabs(result.ok.confidence_interval.high - 0.974789) < 1e-6);
+  randtest_drop_Design(&design);
+}
+
 struct job {
   const randtest_Design *design;
   randtest_Report report;
@@ -156,6 +182,7 @@ int main(void) {
   a_split_cluster_is_refused();
   assignments_are_counted();
   an_exact_test_reports_failed_evaluations();
+  a_sampled_test_reports_failed_evaluations();
   threads_that_share_a_design_get_the_same_sample();
   a_million_participants_are_counted_and_sampled();
   puts("The C tests passed.");
