@@ -4,7 +4,9 @@
 #include <assert.h>
 #include <math.h>
 #include <pthread.h>
+#include <stdbool.h>
 #include <stdio.h>
+#include <stdlib.h>
 #include <string.h>
 
 #include "randtest.h"
@@ -178,6 +180,42 @@ static void a_million_participants_are_counted_and_sampled(void) {
   randtest_drop_Design(&design);
 }
 
+struct history {
+  int calls;
+  int64_t last[MILLION];
+};
+
+// In each stretch of a draw, about half should be treated, and about half should have changed.
+static double expect_mixed(void *context, randtest_IntSlice labels) {
+  enum { STRETCH = 10000, MARGIN = 250 };  // The standard deviation is under 50.
+  struct history *history = context;
+  bool is_draw = history->calls++ > 0;
+  for (size_t start = 0; is_draw && start < MILLION; start += STRETCH) {
+    int64_t treated = 0, changed = 0;
+    for (size_t i = start; i < start + STRETCH; i++) {
+      treated += labels.data[i];
+      changed += labels.data[i] != history->last[i];
+    }
+
+    assert(llabs(treated - STRETCH / 2) <= MARGIN && llabs(changed - STRETCH / 2) <= MARGIN);
+  }
+
+  memcpy(history->last, labels.data, sizeof history->last);
+  return 0;
+}
+
+static void each_draw_mixes_a_block_of_a_million(void) {
+  static int64_t labels[MILLION];
+  for (int i = 0; i < MILLION; i++) labels[i] = i < MILLION / 2;
+  randtest_Design design = design_of((randtest_Trial){.labels = {labels, MILLION}});
+
+  static struct history history;
+  randtest_Plan plan = {.samples = 5, .seed = 1, .confidence = 0.99};
+  randtest_ReportOrTestProblem result = randtest_run(&design, &plan, expect_mixed, &history);
+  assert(result.kind == randtest_ReportOrTestProblem_ok && history.calls == 6);
+  randtest_drop_Design(&design);
+}
+
 int main(void) {
   a_split_cluster_is_refused();
   assignments_are_counted();
@@ -185,5 +223,6 @@ int main(void) {
   a_sampled_test_reports_failed_evaluations();
   threads_that_share_a_design_get_the_same_sample();
   a_million_participants_are_counted_and_sampled();
+  each_draw_mixes_a_block_of_a_million();
   puts("The C tests passed.");
 }
