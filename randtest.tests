@@ -162,7 +162,7 @@ test "an interval contains its estimate" (more_extreme: u16, less_extreme: u16, 
 
 test "90% intervals cover the exact p-value in at least 90% of runs, but not in all" {
   var covered = 0
-  for seed in 0..500 {
+  for seed in 0..5000 {
     plan = Plan {
       tail: :greater,
       samples: 100,
@@ -175,5 +175,6 @@ test "90% intervals cover the exact p-value in at least 90% of runs, but not in 
     if interval.low <= 17.0 / 70.0 <= interval.high { covered += 1 }
   }
 
-  expect 450 <= covered < 490
+  // The true coverage is 92.0%, which is five standard deviations above the lower limit.
+  expect 4500 <= covered < 4900
 }
