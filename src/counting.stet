@@ -104,18 +104,11 @@ fn reduce_to_primes(edit exponents: [Int]) {
     invariant are_divisors(divisors)
 
     if divisors[n] is not none { continue }
-    for times in n..exponents.size.ceil_div(n) {
-      invariant are_divisors(divisors)
-
-      divisors[n * times] = n
-    }
+    for times in n..exponents.size.ceil_div(n) { divisors[n * times] = n }
   }
 
   for n in reverse 0..exponents.size {
-    invariant stands_for(exponents, above(old exponents), below(old exponents))
-
     divisor = divisors[n] else continue
-    prove divisor * (n / divisor) == n
     proof splitting_exponent(
       exponents,
       divisor,

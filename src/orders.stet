@@ -62,7 +62,6 @@ pub fn next_order(edit labels: [Int]) -> Bool {
 
   labels.swap(tail - 1, larger)
   labels[tail..].reverse()
-  prove is_permutation(labels, old labels)
   proof smallest_rise_is_next(old labels, labels, tail - 1)
   true
 }

@@ -38,12 +38,7 @@ proof fn replacing_exponent(exponents: [Int], n: Int, new: Int) {
     == below(exponents) * n.power(-new)
 
   last = exponents.size - 1
-  if n < last {
-    replacing_exponent(exponents[..last], n, new)
-    prove exponents.with_item_at(n, new)[..last] == exponents[..last].with_item_at(n, new)
-  } else {
-    prove exponents.with_item_at(n, new)[..last] == exponents[..last]
-  }
+  if n < last { replacing_exponent(exponents[..last], n, new) }
 }
 
 // n^a * n^b == n^(a + b), with the negative powers moved to the other side.
@@ -79,6 +74,8 @@ proof fn adding_to_exponent(exponents: [Int], n: Int, added: Int, top: Int, bott
   common = n.power(was) * n.power(-was)
   left = above(next) * bottom * n.power(-added)
   right = below(next) * top * n.power(added)
+
+  // Multiplied by `common`, each side is a side of the old equation, times powers that are equal.
   prove left * common
     == above(exponents) * bottom * (n.power(was + added) * n.power(-was) * n.power(-added))
   prove right * common
@@ -107,6 +104,8 @@ proof fn splitting_exponent(exponents: [Int], a: Int, b: Int, top: Int, bottom: 
     top * down * a.power(moved),
     bottom * up * a.power(-moved),
   )
+
+  // Whichever sign the exponent has, the powers of a and b make up for that of a * b.
   power_of_product(a, b, moved)
   power_of_product(a, b, -moved)
   cancel(above(done) * bottom, below(done) * top, up * down)

@@ -78,11 +78,6 @@ spec fn are_assignments(lists: [List<List<Label>>], real: Assignment) -> Bool {
   every blocks in lists { is_reordering(blocks, real.blocks) and fits(blocks) }
 }
 
-proof fn reordering_fits(blocks: [List<Label>], real: Assignment) {
-  require is_reordering(blocks, real.blocks)
-  claim fits(blocks)
-}
-
 proof fn only_reorderings_are_listed(real: Assignment) {
   claim are_assignments(all_reorderings(real.blocks), real)
 
@@ -90,8 +85,6 @@ proof fn only_reorderings_are_listed(real: Assignment) {
     is_reordering(other, real.blocks) and fits(other)
   } by {
     each_reordering_is_listed_once(real.blocks, other)
-    count_of_positive(all_reorderings(real.blocks), other)
-    reordering_fits(other, real)
   }
 }
 
@@ -126,7 +119,6 @@ proof fn counting_one_more(others: [Assignment], current: Assignment) {
   claim others.count(other => other == current or comes_before(other, current))
     == others.count(other => comes_before(other, current)) + others.count_of(current)
 
-  is_not_before_itself(current)
   if others.size > 0 { counting_one_more(others[..others.size - 1], current) }
 }
 

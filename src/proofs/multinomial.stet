@@ -14,8 +14,6 @@ proof fn removing_from_group(labels: [Label], at: Int) {
     prove labels.without(at)[..last - 1] == labels[..last].without(at)
     prove labels[..last].without(at).count_of(labels[last])
       == labels[..last].count_of(labels[last]) - Int(labels[at] == labels[last])
-  } else {
-    prove labels.without(at) == labels[..last]
   }
 }
 
