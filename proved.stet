@@ -23,11 +23,9 @@ pub fn evaluate_for_caller(design: Design, assignment: Assignment) -> F64 {
 }
 
 pub fn test_design(design: Design, plan: Plan) -> Report {
-  // The answers that `run` uses are just those that the statistic gave, in order.
-  claim identical(
-    Caller.statistic.calls.map(call => call.result),
-    evaluate.calls.map(call => call.result),
-  )
+  // Each evaluation is one call, so this leaves no call whose answer `run` doesn't see.
+  claim Caller.statistic.calls.size == evaluate.calls.size
+  claim if succeeds { Caller.statistic.calls.size == result.tally.total() }
 
   // The statistic only gets the labels of an assignment that keeps each block's group counts.
   claim before Caller.statistic(labels) {

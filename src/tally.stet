@@ -73,10 +73,18 @@ pub fn Tally.record(edit self, verdict: Verdict) {
 }
 
 // Returns how many evaluations were at least as extreme as the real result.
-pub fn Tally.extreme(self) -> Int { @more_extreme + @tied }
+pub fn Tally.extreme(self) -> Int {
+  claim result == @total() - @less_extreme - @failed
+
+  @more_extreme + @tied
+}
 
 // Returns how many times the statistic was called.
-export fn Tally.total(self) -> Int { @more_extreme + @tied + @less_extreme + @failed }
+export fn Tally.total(self) -> Int {
+  claim result == [@more_extreme, @tied, @less_extreme, @failed].sum()
+
+  @more_extreme + @tied + @less_extreme + @failed
+}
 
 // Returns the share that's extreme if none of the failed evaluations was, and if all of them were.
 pub fn Tally.share(self) -> Bounds {
