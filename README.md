@@ -59,20 +59,24 @@ int main(void) {
 Threads can share a design. One that makes a design or prints its count needs a little over 1 MiB of stack. The library spends about 0.1 µs on each assignment of 30 participants, 2 µs for a thousand, and 12 ms for a million.
 
 ## What's proved
-These hold for every call that returns.
-- A design has just the trial's clusters, blocks and strata, with their real labels. A trial is refused only if it's empty, a column has the wrong size, or a cluster has more than one label, block or stratum.
-- Every assignment that's evaluated keeps each block's group counts, where a cluster counts as one. The members of a cluster always get the same label.
-- An exact test evaluates every such assignment, and none twice.
-- The p-value is the share of the evaluations that were at least as extreme as the real result, with ties counted. Failed ones are all reported, stay in the denominator, and count toward `p_value.high`.
-- Both ends of a p-value, sampled or exact, are more than 0 and at most 1.
+These hold for every call that returns, whatever your statistic answers.
+- **The design** has just the trial's clusters, blocks and strata, with their real labels. A trial is refused only if it's empty, a column has the wrong size, or a cluster has more than one label, block or stratum.
+- **The count** is the number of assignments that keep each block's group counts, where a cluster counts as one. That goes for its text too, at any size.
+- **Your statistic** is called once for each evaluation and at no other time, and its answer is used unchanged. It gets the real labels first. After that it only gets the labels of an assignment that keeps those counts, with the same label for all the members of a cluster.
+- **A plan** is refused, before any call, just when a count is negative, it has samples and a confidence that isn't between 0 and 1, its tolerance is negative or not finite, or the design is over `exact_limit` and there are no samples. Any other gets a report, unless the statistic fails on the real assignment.
+- **An exact test** is run just when the count is within `exact_limit`. It evaluates every allowed assignment and none twice, which is as many as the count. A sampled test evaluates the real one and `samples` more.
+- **The p-value** is the share of the evaluations that were at least as extreme as the real result, with ties counted. The tolerance is your plan's, or else the default above, which is 0 for an infinite result. Failed evaluations are all reported, stay in the denominator, and count toward `p_value.high`. Both ends are more than 0 and at most 1.
+- **The confidence interval** is above 0 and at most 1, contains `p_value`, and equals it in an exact test. For a sample, it starts where it would if no failed evaluation had been extreme, and ends where it would if they all had. Its limits are worked out from the sample's counts and your plan's confidence, but that they're the right numbers is only tested.
+
+The proofs stop at the C interface, and rely on the claims of Stet's own libraries for big integers and shuffling. They don't show that a call ends, or that it never panics.
 
 ## What's only tested
-- The count of assignments, against brute force and Pascal's triangle, and so whether a design is within `exact_limit`.
-- That sampling favors no assignment, and that a seed repeats it.
-- The confidence interval, against 60-digit references and by its coverage.
-- The choice of tie tolerance, and the refusal of bad plans.
-- Handing the labels to your function and taking its answer, and the rest of the C interface.
+- That sampling is fair: it favors no assignment, each draw is independent of those before it, blocks are independent of each other, and one draw mixes a block of up to a million. These are statistical tests, so a small enough bias would pass. Also that a seed repeats its draws.
+- The Clopper-Pearson limits, against 60-digit references, and that they rise with the number of hits. So it's only tested that an interval covers the exact answer as often as it says, and that one with failures contains whatever it would have been without them.
+- How the floor of an interval is rounded for a design with 2^63 assignments or more.
+- How the tally divides the extreme results into `more_extreme` and `tied`, and which reason a refusal gives.
+- The C interface, and sharing a design between threads.
 
-Indexes, overflow and the tags in what C passes are checked at run time. A bad tag, such as an unknown `tail`, or a lack of memory aborts the process, unless the call is inside `randtest_TRY`.
+Some indexes, overflow, the tags in what C passes, and that the count's factors cancel to a whole number are checked at run time. A bad tag, such as an unknown `tail`, or a lack of memory aborts the process, unless the call is inside `randtest_TRY`.
 
 [NOTES.md](NOTES.md) has the open questions and the finer rules.
