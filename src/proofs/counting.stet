@@ -75,9 +75,11 @@ proof fn adding_to_exponent(exponents: [Int], n: Int, added: Int, top: Int, bott
   left = above(next) * bottom * n.power(-added)
   right = below(next) * top * n.power(added)
 
-  // Multiplied by `common`, each side is a side of the old equation, times powers that are equal.
+  // Multiplied by `common`, the left side is that of the old equation, times some powers.
   prove left * common
     == above(exponents) * bottom * (n.power(was + added) * n.power(-was) * n.power(-added))
+
+  // So is the right side, and `signed_powers_add` says that its powers come to the same.
   prove right * common
     == below(exponents) * top * (n.power(-(was + added)) * n.power(was) * n.power(added))
   cancel(left, right, common)
