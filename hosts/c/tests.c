@@ -11,6 +11,9 @@
 
 #include "randtest.h"
 
+// README's command doesn't turn this warning on, so a caller wouldn't see it.
+#pragma GCC diagnostic ignored "-Wmissing-braces"
+
 #define COLUMN(...) {(int64_t[]){__VA_ARGS__}, sizeof((int64_t[]){__VA_ARGS__}) / sizeof(int64_t)}
 
 // Compares a text from the library, and frees it.
@@ -104,6 +107,31 @@ static void a_sampled_test_reports_failed_evaluations(void) {
   // These are the lower limit for 5 of 10, and the upper one for 8 of 10.
   assert(fabs(result.ok.confidence_interval.low - 0.187086) < 1e-6);
   assert(fabs(result.ok.confidence_interval.high - 0.974789) < 1e-6);
+  randtest_drop_Design(&design);
+}
+
+static double difference_in_means(void *context, randtest_IntSlice labels) {
+  const double *outcomes = context;
+  double sum[2] = {0}, count[2] = {0};
+  for (size_t i = 0; i < labels.size; i++) {
+    sum[labels.data[i]] += outcomes[i];
+    count[labels.data[i]]++;
+  }
+
+  return sum[1] / count[1] - sum[0] / count[0];
+}
+
+static void a_tolerance_keeps_ties_that_rounding_splits(void) {
+  randtest_Design design =
+      design_of((randtest_Trial){.labels = COLUMN(1, 1, 1, 1, 1, 0, 0, 0, 0, 0)});
+  double outcomes[] = {0.7, 0.3, 0.6, 0.4, 0.7, 0.1, 0.4, 0.3, 0.2, 0.6};
+  randtest_Plan plan = {.exact_limit = 252, .tie_tolerance = 1e-6};
+  randtest_ReportOrTestProblem result = randtest_run(&design, &plan, difference_in_means, outcomes);
+  assert(result.kind == randtest_ReportOrTestProblem_ok);
+
+  // These counts come from working in whole tenths.
+  assert(result.ok.tally.more_extreme == 14 && result.ok.tally.tied == 22);
+  assert(result.ok.p_value.high == 36.0 / 252);
   randtest_drop_Design(&design);
 }
 
@@ -221,6 +249,7 @@ int main(void) {
   assignments_are_counted();
   an_exact_test_reports_failed_evaluations();
   a_sampled_test_reports_failed_evaluations();
+  a_tolerance_keeps_ties_that_rounding_splits();
   threads_that_share_a_design_get_the_same_sample();
   a_million_participants_are_counted_and_sampled();
   each_draw_mixes_a_block_of_a_million();
