@@ -4,6 +4,13 @@ set -eu
 
 stet build --lib c randtest.stet -o dist/c
 
+# In an initializer, C gives a number that's meant for an optional field to its is_some, and leaves
+# its value 0. So no struct may have one.
+if grep -E '^ +randtest_[A-Za-z0-9]+OrNone ' dist/c/randtest.h; then
+  echo "C would misread a number that's given for that optional field." >&2
+  exit 1
+fi
+
 compile() {
   cc -O2 -Wall -Wextra -Werror -iquote dist/c "hosts/c/$1.c" \
     dist/c/randtest_rt.c dist/c/librandtest.a -pthread -lm -o "dist/$1"

@@ -135,6 +135,23 @@ static void a_tolerance_keeps_ties_that_rounding_splits(void) {
   randtest_drop_Design(&design);
 }
 
+// The claims start from the plan as Stet sees it, so this checks that it's the one that C wrote.
+static void a_tolerance_of_any_size_is_used_as_written(void) {
+  randtest_Design design = tea_tasting();
+  for (int exponent = -1000; exponent <= 1000; exponent++) {
+    double tolerance = ldexp(1, exponent);
+    randtest_Plan plan = {
+        .tail = randtest_Tail_greater, .samples = 2, .confidence = 0.95, .tie_tolerance = tolerance};
+    const double answers[] = {0, -tolerance, nextafter(-tolerance, -INFINITY)};
+    const double *next = answers;
+    randtest_ReportOrTestProblem result = randtest_run(&design, &plan, next_answer, &next);
+    assert(result.kind == randtest_ReportOrTestProblem_ok && result.ok.tie_tolerance == tolerance);
+    assert(result.ok.tally.tied == 2 && result.ok.tally.less_extreme == 1);
+  }
+
+  randtest_drop_Design(&design);
+}
+
 struct job {
   const randtest_Design *design;
   randtest_Report report;
@@ -250,6 +267,7 @@ int main(void) {
   an_exact_test_reports_failed_evaluations();
   a_sampled_test_reports_failed_evaluations();
   a_tolerance_keeps_ties_that_rounding_splits();
+  a_tolerance_of_any_size_is_used_as_written();
   threads_that_share_a_design_get_the_same_sample();
   a_million_participants_are_counted_and_sampled();
   each_draw_mixes_a_block_of_a_million();
