@@ -45,7 +45,7 @@ int main(void) {
 ```
 **The design.** Give a column of labels, for any number of arms, and any of `strata`, `blocks` and `clusters`. Labels move only within a block of a stratum, a whole cluster at a time. All such assignments are taken to be equally likely, so this doesn't suit minimization, a biased coin or constrained randomization.
 
-**The statistic.** A two-sided test, which is the default, measures distance from zero, so center your statistic there. Results within 1e-10 × max(1, |real result|) of the real one are ties. Set `tie_tolerance` if your statistic is on a tiny scale, or has more numerical error than that, as an iterative model fit may.
+**The statistic.** A two-sided test, which is the default, measures distance from zero, so center your statistic there. Results within 1e-10 × max(1, |real result|) of the real one are ties. Give the plan another tolerance, such as `.ties_within = 1e-6`, if your statistic is on a tiny scale, or has more numerical error than that, as an iterative model fit may. There 0 means the default, so use `DBL_MIN` to allow for no rounding.
 
 **The report.**
 

@@ -22,9 +22,10 @@ pub data Plan {
   // The level of a sampled test's confidence interval, such as 0.99. It's needed unless samples
   // is 0.
   confidence: F64 = 0.99,
-  // A statistic that's within this distance of the real result ties with it. The default is
-  // 1e-10 * max(1, |real result|), so set this if your statistic's whole range is tiny.
-  tie_tolerance: F64? = none,
+  // The tie tolerance: a statistic that's within this distance of the real result ties with it. If
+  // this is 0, it's 1e-10 * max(1, |real result|), so set it if your statistic's whole range is
+  // tiny. To allow for no rounding, use DBL_MIN.
+  ties_within: F64 = 0.0,
 }
 
 // Whether a test evaluated every allowed assignment, or a random sample.
@@ -61,7 +62,7 @@ export fn TestProblem.message(self) -> Text {
   match self {
     :negative_count => "exact_limit and samples can't be negative"
     :bad_confidence => "confidence must be more than 0 and less than 1"
-    :bad_tie_tolerance => "tie_tolerance must be finite and not negative"
+    :bad_tie_tolerance => "ties_within must be finite and not negative"
     :too_many_assignments => "the design has more assignments than exact_limit, and samples is 0"
     :real_evaluation_failed => "the statistic failed on the real assignment"
   }
@@ -106,7 +107,7 @@ export fn run(design: Design, plan: Plan, statistic: fn([Label]) -> F64) -> Repo
   claim if succeeds {
     size = result.observed.abs()
     by_default = if not size.is_finite() { 0.0 } else if size > 1.0 { 1e-10 * size } else { 1e-10 }
-    result.tie_tolerance == (plan.tie_tolerance else by_default)
+    result.tie_tolerance == (if plan.ties_within == 0.0 { by_default } else { plan.ties_within })
   }
 
   claim if succeeds { 0.0 <= result.tie_tolerance < F64.infinity() }
@@ -156,7 +157,12 @@ export fn run(design: Design, plan: Plan, statistic: fn([Label]) -> F64) -> Repo
   observed = evaluate(design, design.real, statistic)
   if observed.is_nan() { fail :real_evaluation_failed }
 
-  tie_tolerance = plan.tie_tolerance else default_tie_tolerance(observed)
+  tie_tolerance = if plan.ties_within > 0.0 {
+    plan.ties_within
+  } else {
+    default_tie_tolerance(observed)
+  }
+
   comparison = Comparison { tail: plan.tail, observed, tie_tolerance }
   tally = match method {
     :exact => tally_all(design, comparison, statistic)
@@ -179,7 +185,7 @@ spec fn comparison_for(plan: Plan, report: Report) -> Comparison {
 spec fn Plan.is_valid(self) -> Bool {
   @exact_limit >= 0
     and (@samples == 0 or (@samples > 0 and 0.0 < @confidence < 1.0))
-    and 0.0 <= (@tie_tolerance else 0.0) < F64.infinity()
+    and 0.0 <= @ties_within < F64.infinity()
 }
 
 fn Plan.validate(self) fails TestProblem {
@@ -187,9 +193,7 @@ fn Plan.validate(self) fails TestProblem {
 
   if @exact_limit < 0 or @samples < 0 { fail :negative_count }
   if @samples > 0 and not (0.0 < @confidence < 1.0) { fail :bad_confidence }
-  if @tie_tolerance is some(tolerance) and not (tolerance.is_finite() and tolerance >= 0.0) {
-    fail :bad_tie_tolerance
-  }
+  if not (@ties_within.is_finite() and @ties_within >= 0.0) { fail :bad_tie_tolerance }
 }
 
 // The count is none if it's too large for an Int.

@@ -21,20 +21,20 @@ test "the plan's tail and tolerance decide what's extreme" {
   centered = run(tea_tasting(), Plan { exact_limit: 70 }, labels => cups_right(labels) - 2.0)
   expect centered.p_value == exactly(2.0 / 70.0)
 
-  lenient = run(tea_tasting(), Plan { ..exact, tie_tolerance: 1.0 }, cups_right)
+  lenient = run(tea_tasting(), Plan { ..exact, ties_within: 1.0 }, cups_right)
   expect lenient.p_value == exactly(17.0 / 70.0)
 }
 
-test "the default tolerance grows with the real result, and a plan's 0 turns it off" {
+test "the default tolerance grows with the real result, and a tiny one turns it off" {
   // Getting three cups right falls short of the real result by one part in 10^11.
   scale = each(1.0, 1e20)
   scores = [0.0, 0.0, 0.0, scale * (1.0 - 1e-11), scale]
   report = run(tea_tasting(), exact, labels => scores[labels[..4].sum()])
   expect report.tie_tolerance == 1e-10 * scale and report.tally.tied == 17
 
-  plan = Plan { ..exact, tie_tolerance: 0.0 }
+  plan = Plan { ..exact, ties_within: F64.smallest_normal() }
   strict = run(tea_tasting(), plan, labels => scores[labels[..4].sum()])
-  expect strict.tie_tolerance == 0.0 and strict.tally.tied == 1
+  expect strict.tie_tolerance == F64.smallest_normal() and strict.tally.tied == 1
 }
 
 test "failed evaluations widen an exact p-value" {
@@ -57,8 +57,8 @@ fn run_without_statistic(plan: Plan) -> Report {
 }
 
 test "a bad plan is refused before the statistic is called" {
-  tie_tolerance = each(-1e-9, F64.nan(), F64.infinity())
-  expect run_without_statistic(Plan { ..exact, tie_tolerance }) fails TestProblem.bad_tie_tolerance
+  ties_within = each(-1e-9, F64.nan(), F64.infinity())
+  expect run_without_statistic(Plan { ..exact, ties_within }) fails TestProblem.bad_tie_tolerance
   expect run_without_statistic(Plan { exact_limit: 69 }) fails TestProblem.too_many_assignments
   expect run_without_statistic(Plan { ..exact, samples: -1 }) fails TestProblem.negative_count
   expect run_without_statistic(Plan { exact_limit: -1 }) fails TestProblem.negative_count
@@ -163,13 +163,7 @@ test "an interval contains its estimate" (more_extreme: u16, less_extreme: u16, 
 test "90% intervals cover the exact p-value in at least 90% of runs, but not in all" {
   var covered = 0
   for seed in 0..5000 {
-    plan = Plan {
-      tail: :greater,
-      samples: 100,
-      seed: u64(seed),
-      confidence: 0.9,
-      tie_tolerance: 1.0,
-    }
+    plan = Plan { tail: :greater, samples: 100, seed: u64(seed), confidence: 0.9, ties_within: 1.0 }
 
     interval = run(tea_tasting(), plan, cups_right).confidence_interval
     if interval.low <= 17.0 / 70.0 <= interval.high { covered += 1 }

@@ -11,9 +11,6 @@
 
 #include "randtest.h"
 
-// README's command doesn't turn this warning on, so a caller wouldn't see it.
-#pragma GCC diagnostic ignored "-Wmissing-braces"
-
 #define COLUMN(...) {(int64_t[]){__VA_ARGS__}, sizeof((int64_t[]){__VA_ARGS__}) / sizeof(int64_t)}
 
 // Compares a text from the library, and frees it.
@@ -125,7 +122,7 @@ static void a_tolerance_keeps_ties_that_rounding_splits(void) {
   randtest_Design design =
       design_of((randtest_Trial){.labels = COLUMN(1, 1, 1, 1, 1, 0, 0, 0, 0, 0)});
   double outcomes[] = {0.7, 0.3, 0.6, 0.4, 0.7, 0.1, 0.4, 0.3, 0.2, 0.6};
-  randtest_Plan plan = {.exact_limit = 252, .tie_tolerance = 1e-6};
+  randtest_Plan plan = {.exact_limit = 252, .ties_within = 1e-6};
   randtest_ReportOrTestProblem result = randtest_run(&design, &plan, difference_in_means, outcomes);
   assert(result.kind == randtest_ReportOrTestProblem_ok);
 
@@ -141,7 +138,7 @@ static void a_tolerance_of_any_size_is_used_as_written(void) {
   for (int exponent = -1000; exponent <= 1000; exponent++) {
     double tolerance = ldexp(1, exponent);
     randtest_Plan plan = {
-        .tail = randtest_Tail_greater, .samples = 2, .confidence = 0.95, .tie_tolerance = tolerance};
+        .tail = randtest_Tail_greater, .samples = 2, .confidence = 0.95, .ties_within = tolerance};
     const double answers[] = {0, -tolerance, nextafter(-tolerance, -INFINITY)};
     const double *next = answers;
     randtest_ReportOrTestProblem result = randtest_run(&design, &plan, next_answer, &next);
