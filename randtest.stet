@@ -115,7 +115,8 @@ export fn run(design: Design, plan: Plan, statistic: fn([Label]) -> F64) -> Repo
   // The p-value is a share of all the evaluations, in which ties count and failures raise the top.
   claim if succeeds {
     extreme = extreme_evaluations(comparison_for(plan, result))
-    result.tally.failed == failed_evaluations()
+    result.tally.more_extreme + result.tally.tied == extreme
+      and result.tally.failed == failed_evaluations()
       and result.p_value.low == F64(extreme) / F64(evaluate.calls.size)
       and result.p_value.high == F64(extreme + failed_evaluations()) / F64(evaluate.calls.size)
   }
