@@ -3,8 +3,13 @@
 ## Open questions
 - **Which counts are kept when clusters differ in size?** The spec says "the design's group counts". We keep the number of *clusters* with each label in each block, since clusters are what was randomized. The number of participants with a label can then vary.
 - **Is an unfinished block tested as it stands?** We assume so. Its counts are read from the real assignment, so the test is conditional on them. The planned block size isn't an input.
-- **What is "as extreme" in a two-sided test?** We take it as at least as far from zero, and don't double the smaller tail. The caller has to center the statistic.
-- **How near is a tie?** Rounding can split results that are equal on paper, which would make a p-value too small. So by default a result ties if it's within 1e-10 × max(1, |real result|) of the real one. The caller can set another tolerance.
+- **What is "as extreme" in a two-sided test?** We take it as at least as far from zero, and don't double the smaller tail. The caller has to center the statistic, and nothing warns them if they don't. Take a stratum with outcomes 21 to 26 whose lowest four were treated, and one with 1 to 6 whose lowest two were. A plain difference in means gives a two-sided p of 1, though its lower tail is 0.0044. Doubling the smaller tail would give 0.0089, and needs no centering.
+- **How near is a tie?** Rounding can split results that are equal on paper, which would make a p-value too small. So by default a result ties if it's within 1e-10 × max(1, |real result|) of the real one. The caller can set another tolerance, but the default can be wrong either way with no warning:
+  - Outcomes of 1 to 10, with the top five treated, give p = 0.0079 for a difference in means. Multiplied by 1e-12, they all tie, and give p = 1.
+  - Ten outcomes in tenths that gave p = 0.143 gave 0.079 once a million was added to each, since rounding then split their ties.
+
+  The library can't tell a tiny result from rounding noise. The alternative is to have no default, and refuse a plan that gives no tolerance.
+- **Should a caller have to say which columns the trial used?** We take an empty column as unused, and can't tell that from one whose size was forgotten. With `.clusters = practice`, the example splits its clusters, and gives p = 0.0028 in place of 0.035. The alternative is for the caller to name the columns as well, and to refuse a named one that's empty. That would change every caller.
 
 ## Rules that must always hold
 1. Every assignment that I'm asked about could have come from my trial's design: each block of each stratum keeps its group counts, and no cluster is split.
@@ -17,6 +22,7 @@
 ## Other rules
 - If the statistic fails on the real assignment, the test fails with `real_evaluation_failed`, since there's nothing to compare with.
 - Only NaN is a failure. An infinite statistic is compared like any other, and ties with an equal one.
+- The statistic runs in the processor's default floating-point mode, whatever the caller had set. So on x86-64, doubles round to nearest, keep subnormals and don't trap.
 - The first call of the statistic is for the real assignment. A plan that's refused makes no call.
 - A design with more assignments than `exact_limit` is refused if `samples` is 0.
 - Samples are drawn with replacement, so one may repeat or be the real assignment. The draws depend on the seed and on the order of the rows.

@@ -6,7 +6,7 @@ You describe the strata, blocks and clusters. It counts the assignments that the
 ## Build it
 ```sh
 stet release randtest.stet --lib c -o out
-cc -O2 -iquote out hosts/c/example.c out/randtest_rt.c out/librandtest.a -pthread -lm -o out/example
+cc -O2 -Wall -Wextra -Werror -iquote out hosts/c/example.c out/randtest_rt.c out/librandtest.a -pthread -lm -o out/example
 out/example
 ```
 That runs [a small caller](hosts/c/example.c), which tests a stratified cluster trial both ways. out/randtest.h documents every type and function.
@@ -45,7 +45,11 @@ int main(void) {
 ```
 **The design.** Give a column of labels, for any number of arms, and any of `strata`, `blocks` and `clusters`. Labels move only within a block of a stratum, a whole cluster at a time. All such assignments are taken to be equally likely, so this doesn't suit minimization, a biased coin or constrained randomization.
 
-**The statistic.** A two-sided test, which is the default, measures distance from zero, so center your statistic there. Results within 1e-10 × max(1, |real result|) of the real one are ties. Give the plan another tolerance, such as `.ties_within = 1e-6`, if your statistic is on a tiny scale, or has more numerical error than that, as an iterative model fit may. There 0 means the default, so use `DBL_MIN` to allow for no rounding.
+Always give a column's size, as in `.clusters = {clusters, 8}`. If you leave it out, C makes it 0, and the test runs as if the trial had no such column. `-Wall` catches `.clusters = clusters`, but not `.clusters = {clusters}`, so check that `randtest_Design_count_text` gives the count that you expect.
+
+**The statistic.** A two-sided test, which is the default, measures distance from zero, so center your statistic there. A total isn't centered, and a plain difference in means may not be if the strata have different allocation ratios.
+
+Results within 1e-10 × max(1, |real result|) of the real one are ties. Give the plan another tolerance, such as `.ties_within = 1e-6`, if your statistic is on a tiny scale, or has more numerical error than that, as an iterative model fit or a small difference between large numbers may. There 0 means the default, so use `DBL_MIN` to allow for no rounding.
 
 **The report.**
 
@@ -65,7 +69,7 @@ These hold for every call that returns, whatever your statistic answers.
 - **Your statistic** is called once for each evaluation and at no other time, and its answer is used unchanged. It gets the real labels first. After that it only gets the labels of an assignment that keeps those counts, with the same label for all the members of a cluster.
 - **A plan** is refused, before any call, just when a count is negative, it has samples and a confidence that isn't between 0 and 1, its tolerance is negative or not finite, or the design is over `exact_limit` and there are no samples. Any other gets a report, unless the statistic fails on the real assignment.
 - **An exact test** is run just when the count is within `exact_limit`. It evaluates every allowed assignment and none twice, which is as many as the count. A sampled test evaluates the real one and `samples` more.
-- **The p-value** is the share of the evaluations that were at least as extreme as the real result, with ties counted. The tolerance is your plan's, or else the default above, which is 0 for an infinite result. Failed evaluations are all reported, stay in the denominator, and count toward `p_value.high`. Both ends are more than 0 and at most 1.
+- **The p-value** is the share of the evaluations that were at least as extreme as the real result, with ties counted, and the tally has just that many as `more_extreme` or `tied`. The tolerance is your plan's, or else the default above, which is 0 for an infinite result. Failed evaluations are all reported, stay in the denominator, and count toward `p_value.high`. Both ends are more than 0 and at most 1.
 - **The confidence interval** is above 0 and at most 1, contains `p_value`, and equals it in an exact test. For a sample, it starts where it would if no failed evaluation had been extreme, and ends where it would if they all had. Its limits are worked out from the sample's counts and your plan's confidence, but that they're the right numbers is only tested.
 
 The proofs stop at the C interface, and rely on the claims of Stet's own libraries for big integers and shuffling. They don't show that a call ends, or that it never panics.
