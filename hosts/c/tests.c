@@ -33,6 +33,21 @@ static void a_split_cluster_is_refused(void) {
   expect_text(randtest_DesignProblem_message(&made.failed), "cluster 7 has more than one label");
 }
 
+// The trial of example.c.
+enum { PATIENTS = 24 };
+static const int64_t region[PATIENTS] = {
+    1, 1, 1, 1, 1, 1, 1, 1, 1, 1, 1, 1, 2, 2, 2, 2, 2, 2, 2, 2, 2, 2, 2, 2};
+static const int64_t practice[PATIENTS] = {
+    1, 1, 1, 2, 2, 3, 4, 4, 5, 5, 6, 6, 7, 7, 8, 8, 8, 9, 10, 10, 11, 11, 12, 12};
+static const int64_t arm[PATIENTS] = {
+    1, 1, 1, 0, 0, 1, 0, 0, 1, 1, 0, 0, 0, 0, 1, 1, 1, 0, 1, 1, 0, 0, 1, 1};
+
+static void a_column_without_its_size_is_refused(void) {
+  randtest_Trial trial = {
+      .labels = {arm, PATIENTS}, .strata = {region, PATIENTS}, .clusters = {practice}};
+  assert(randtest_Design_new(&trial).kind == randtest_DesignOrDesignProblem_failed);
+}
+
 static void assignments_are_counted(void) {
   randtest_Design design = design_of((randtest_Trial){
       .labels = COLUMN(0, 0, 1, 1, 0, 1),
@@ -260,6 +275,7 @@ static void each_draw_mixes_a_block_of_a_million(void) {
 
 int main(void) {
   a_split_cluster_is_refused();
+  a_column_without_its_size_is_refused();
   assignments_are_counted();
   an_exact_test_reports_failed_evaluations();
   a_sampled_test_reports_failed_evaluations();
