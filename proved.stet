@@ -43,6 +43,13 @@ pub fn test_trial(trial: Trial, plan: Plan) -> Report {
     labels.size == trial.labels.size and keeps_together(trial.clusters, labels)
   }
 
+  // A trial is never tested without a column that it says it used, or with one that it doesn't.
+  claim before Caller.statistic(labels) {
+    trial.strata.size == (if trial.uses_strata { labels.size } else { 0 })
+      and trial.blocks.size == (if trial.uses_blocks { labels.size } else { 0 })
+      and trial.clusters.size == (if trial.uses_clusters { labels.size } else { 0 })
+  }
+
   // The first call has the trial's real labels, and its answer is the real result.
   claim before Caller.statistic(labels) { Caller.statistic called or labels == trial.labels }
   claim if succeeds { Caller.statistic.calls.first()?.result == result.observed }

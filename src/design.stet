@@ -16,6 +16,10 @@ pub data Trial {
   blocks: [Int] = [],
   // A cluster's members were assigned together. An id means one cluster in the whole trial.
   clusters: [Int] = [],
+  // These name the columns that the trial used.
+  uses_strata: Bool = false,
+  uses_blocks: Bool = false,
+  uses_clusters: Bool = false,
 }
 
 // Why a trial was refused.
