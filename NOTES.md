@@ -9,7 +9,6 @@
   - Ten outcomes in tenths that gave p = 0.143 gave 0.079 once a million was added to each, since rounding then split their ties.
 
   The library can't tell a tiny result from rounding noise. The alternative is to have no default, and refuse a plan that gives no tolerance.
-- **Should a caller have to say which columns the trial used?** We take an empty column as unused, and can't tell that from one whose size was forgotten. With `.clusters = practice`, the example splits its clusters, and gives p = 0.0028 in place of 0.035. The alternative is for the caller to name the columns as well, and to refuse a named one that's empty. That would change every caller.
 
 ## Rules that must always hold
 1. Every assignment that I'm asked about could have come from my trial's design: each block of each stratum keeps its group counts, and no cluster is split.
@@ -18,8 +17,10 @@
 4. A sampled probability is never zero.
 5. An evaluation that fails is never dropped. It's reported, and the bounds cover whatever it might have been.
 6. Sampling favors no assignment, and its interval covers the exact answer at least as often as it says.
+7. A trial is never tested without a column that it says it used.
 
 ## Other rules
+- A trial with no participants is refused for that first. Next comes a column that's named but empty, or given but not named, and the refusal is for the first such of strata, blocks and clusters. Any other refusal comes after those.
 - If the statistic fails on the real assignment, the test fails with `real_evaluation_failed`, since there's nothing to compare with.
 - Only NaN is a failure. An infinite statistic is compared like any other, and ties with an equal one.
 - The statistic runs in the processor's default floating-point mode, whatever the caller had set. So on x86-64, doubles round to nearest, keep subnormals and don't trap.

@@ -29,7 +29,7 @@ int main(void) {
   int64_t blocks[] = {1, 1, 1, 1, 2, 2, 2, 2};
   double outcomes[] = {7.1, 4.2, 5.0, 6.3, 5.9, 8.4, 5.9, 3.8};
 
-  randtest_Trial trial = {.labels = {labels, 8}, .blocks = {blocks, 8}};
+  randtest_Trial trial = {.labels = {labels, 8}, .uses_blocks = true, .blocks = {blocks, 8}};
   randtest_DesignOrDesignProblem design = randtest_Design_new(&trial);
   if (design.kind != randtest_DesignOrDesignProblem_ok) return 1;
 
@@ -45,7 +45,7 @@ int main(void) {
 ```
 **The design.** Give a column of labels, for any number of arms, and any of `strata`, `blocks` and `clusters`. Labels move only within a block of a stratum, a whole cluster at a time. All such assignments are taken to be equally likely, so this doesn't suit minimization, a biased coin or constrained randomization.
 
-Always give a column's size, as in `.clusters = {clusters, 8}`. If you leave it out, C makes it 0, and the test runs as if the trial had no such column. `-Wall` catches `.clusters = clusters`, but not `.clusters = {clusters}`, so check that `randtest_Design_count_text` gives the count that you expect.
+Name each of those three that the trial used, as well as giving it with its size: `.uses_clusters = true, .clusters = {clusters, 8}`. A trial is refused if it names a column that's empty, or gives one that it doesn't name. A column that's neither named nor given can't be noticed, and the test runs as if the trial had none. C makes a missing size 0, so `.clusters = {clusters}` counts as not given.
 
 **The statistic.** A two-sided test, which is the default, measures distance from zero, so center your statistic there. A total isn't centered, and a plain difference in means may not be if the strata have different allocation ratios.
 
@@ -64,7 +64,7 @@ Threads can share a design. One that makes a design or prints its count needs a 
 
 ## What's proved
 These hold for every call that returns, whatever your statistic answers.
-- **The design** has just the trial's clusters, blocks and strata, with their real labels. A trial is refused only if it's empty, a column has the wrong size, or a cluster has more than one label, block or stratum.
+- **The design** has just the trial's clusters, blocks and strata, with their real labels. A trial is never tested without a column that it names. It's refused just when it's empty, a column is named but empty or given but not named, a column has the wrong size, or a cluster has more than one label, block or stratum.
 - **The count** is the number of assignments that keep each block's group counts, where a cluster counts as one. That goes for its text too, at any size.
 - **Your statistic** is called once for each evaluation and at no other time, and its answer is used unchanged. It gets the real labels first. After that it only gets the labels of an assignment that keeps those counts, with the same label for all the members of a cluster.
 - **A plan** is refused, before any call, just when a count is negative, it has samples and a confidence that isn't between 0 and 1, its tolerance is negative or not finite, or the design is over `exact_limit` and there are no samples. Any other gets a report, unless the statistic fails on the real assignment.

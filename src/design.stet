@@ -6,7 +6,7 @@ import ./counting { count_assignments }
 import ./listing { allowed_assignments }
 
 // A trial, as columns with one entry for each participant, in any order. Ids can be any numbers.
-// Leave a column empty if the trial didn't use it.
+// Give the columns that the trial used and name each of them, and leave the others empty.
 pub data Trial {
   // The treatment that each participant was really assigned.
   labels: [Label],
@@ -16,11 +16,15 @@ pub data Trial {
   blocks: [Int] = [],
   // A cluster's members were assigned together. An id means one cluster in the whole trial.
   clusters: [Int] = [],
-  // These name the columns that the trial used.
+  // These name the columns that the trial used. C makes a forgotten size 0, so without them such a
+  // column would look unused.
   uses_strata: Bool = false,
   uses_blocks: Bool = false,
   uses_clusters: Bool = false,
 }
+
+// A column that a trial may or may not use.
+pub type Column = strata | blocks | clusters
 
 // Why a trial was refused.
 pub type DesignProblem =
@@ -31,6 +35,10 @@ pub type DesignProblem =
   | cluster_has_mixed_labels(Int)
   // The members of the cluster with this id are in different blocks or strata.
   | cluster_spans_blocks(Int)
+  // The trial says that it used this column, but it's empty.
+  | column_named_but_empty(Column)
+  // The trial gives this column, but doesn't say that it used it.
+  | column_given_but_not_named(Column)
 
 // Describes the problem in English.
 export fn DesignProblem.message(self) -> Text {
@@ -39,6 +47,9 @@ export fn DesignProblem.message(self) -> Text {
     :wrong_column_size => "strata, blocks and clusters must each be empty or as long as labels"
     :cluster_has_mixed_labels(id) => "cluster {id} has more than one label"
     :cluster_spans_blocks(id) => "cluster {id} is in more than one block or stratum"
+    :column_named_but_empty(column) => "uses_{column.name} is set, but {column.name} is empty"
+    :column_given_but_not_named(column) =>
+      "{column.name} is given, but uses_{column.name} isn't set"
   }
 }
 
@@ -67,9 +78,9 @@ spec fn Trial.share_a_block(self, a: Int, b: Int) -> Bool {
 spec fn Trial.is_well_formed(self) -> Bool {
   size = @labels.size
   if size == 0 { return false }
-  if any column in [@strata, @blocks, @clusters] { column.size != 0 and column.size != size } {
-    return false
-  }
+  if @strata.size != (if @uses_strata { size } else { 0 }) { return false }
+  if @blocks.size != (if @uses_blocks { size } else { 0 }) { return false }
+  if @clusters.size != (if @uses_clusters { size } else { 0 }) { return false }
 
   every a in 0..size {
     every b in 0..size {
@@ -122,6 +133,9 @@ export fn Design.new(trial: Trial) -> Design fails DesignProblem {
   claim if succeeds { gives_labels(result.real.blocks, result.units, trial.labels) }
 
   if trial.labels.is_empty() { fail :no_participants }
+  check_naming(:strata, trial.uses_strata, trial.strata)
+  check_naming(:blocks, trial.uses_blocks, trial.blocks)
+  check_naming(:clusters, trial.uses_clusters, trial.clusters)
   if not trial.has_whole_columns() { fail :wrong_column_size }
 
   var blocks = List<List<Label>>(), units = List<Unit>()
@@ -217,6 +231,11 @@ pub proof fn labels_show_assignment(design: Design, a: Assignment, b: Assignment
   require has_same_counts(a, design.real), has_same_counts(b, design.real)
   require design.has_labels(a, labels), design.has_labels(b, labels)
   claim a == b
+}
+
+fn check_naming(column: Column, is_named: Bool, ids: [Int]) fails DesignProblem {
+  if is_named and ids.is_empty() { fail :column_named_but_empty(column) }
+  if not is_named and not ids.is_empty() { fail :column_given_but_not_named(column) }
 }
 
 fn Trial.has_whole_columns(self) -> Bool {

@@ -30,7 +30,15 @@ fn design_of(people: [Person]) -> Design {
   strata = people.map(person => person.stratum)
   blocks = people.map(person => person.block)
   clusters = people.map(person => person.cluster)
-  Design.new(Trial { labels, strata, blocks, clusters })
+  Design.new(Trial {
+    labels,
+    strata,
+    blocks,
+    clusters,
+    uses_strata: true,
+    uses_blocks: true,
+    uses_clusters: true,
+  })
 }
 
 fn is_allowed(people: [Person], labels: [Int]) -> Bool {

@@ -34,7 +34,7 @@ fn is_even(counts: [Int], degrees_of_freedom: Int) -> Bool {
 
 // This has 3! × 2 = 12 assignments.
 fn small_design() -> Design {
-  Design.new(Trial { labels: [0, 1, 2, 0, 1], blocks: [1, 1, 1, 2, 2] })
+  Design.new(Trial { labels: [0, 1, 2, 0, 1], blocks: [1, 1, 1, 2, 2], uses_blocks: true })
 }
 
 test "every run of three draws is equally likely" {
@@ -71,7 +71,7 @@ test "each of many blocks is drawn afresh, and apart from the others" {
   (pairs, draws) = (100, 400)
   labels = List.filled_by(2 * pairs, i => i % 2)
   blocks = List.filled_by(2 * pairs, i => i / 2)
-  asked = sample(Design.new(Trial { labels, blocks }), draws)
+  asked = sample(Design.new(Trial { labels, blocks, uses_blocks: true }), draws)
 
   steps = List.filled_by(draws, i => i + 1)
   for a in 0..2 * pairs by 2 {

@@ -65,7 +65,10 @@ static bool run_and_print(const randtest_Design *design, randtest_Plan plan) {
 
 int main(void) {
   randtest_Trial trial = {
-      .labels = {arm, PATIENTS}, .strata = {region, PATIENTS}, .clusters = {practice, PATIENTS}};
+      .labels = {arm, PATIENTS},
+      .uses_strata = true, .strata = {region, PATIENTS},
+      .uses_clusters = true, .clusters = {practice, PATIENTS},
+  };
   randtest_DesignOrDesignProblem design = randtest_Design_new(&trial);
   if (design.kind != randtest_DesignOrDesignProblem_ok) {
     print_text(stderr, "Can't use the design: ", randtest_DesignProblem_message(&design.failed));

@@ -26,7 +26,7 @@ static randtest_Design design_of(randtest_Trial trial) {
 }
 
 static void a_split_cluster_is_refused(void) {
-  randtest_Trial trial = {.labels = COLUMN(0, 1, 1), .clusters = COLUMN(7, 7, 8)};
+  randtest_Trial trial = {.labels = COLUMN(0, 1, 1), .uses_clusters = true, .clusters = COLUMN(7, 7, 8)};
   randtest_DesignOrDesignProblem made = randtest_Design_new(&trial);
   assert(made.kind == randtest_DesignOrDesignProblem_failed);
   assert(made.failed.kind == randtest_DesignProblem_cluster_has_mixed_labels);
@@ -42,17 +42,44 @@ static const int64_t practice[PATIENTS] = {
 static const int64_t arm[PATIENTS] = {
     1, 1, 1, 0, 0, 1, 0, 0, 1, 1, 0, 0, 0, 0, 1, 1, 1, 0, 1, 1, 0, 0, 1, 1};
 
+static randtest_DesignProblem refusal_of(randtest_Trial trial) {
+  randtest_DesignOrDesignProblem made = randtest_Design_new(&trial);
+  assert(made.kind == randtest_DesignOrDesignProblem_failed);
+  return made.failed;
+}
+
 static void a_column_without_its_size_is_refused(void) {
+  randtest_DesignProblem problem = refusal_of((randtest_Trial){
+      .labels = {arm, PATIENTS},
+      .uses_strata = true, .strata = {region, PATIENTS},
+      .uses_clusters = true, .clusters = {practice},
+  });
+  assert(problem.kind == randtest_DesignProblem_column_named_but_empty);
+  assert(problem.column_named_but_empty == randtest_Column_clusters);
+  expect_text(randtest_DesignProblem_message(&problem),
+              "uses_clusters is set, but clusters is empty");
+}
+
+static void a_column_without_its_name_is_refused(void) {
   randtest_Trial trial = {
-      .labels = {arm, PATIENTS}, .strata = {region, PATIENTS}, .clusters = {practice}};
-  assert(randtest_Design_new(&trial).kind == randtest_DesignOrDesignProblem_failed);
+      .labels = {arm, PATIENTS}, .strata = {region, PATIENTS}, .clusters = {practice, PATIENTS}};
+  randtest_DesignProblem problem = refusal_of(trial);
+  assert(problem.kind == randtest_DesignProblem_column_given_but_not_named);
+  assert(problem.column_given_but_not_named == randtest_Column_strata);
+
+  trial.uses_strata = true;
+  problem = refusal_of(trial);
+  assert(problem.kind == randtest_DesignProblem_column_given_but_not_named);
+  assert(problem.column_given_but_not_named == randtest_Column_clusters);
+  expect_text(randtest_DesignProblem_message(&problem),
+              "clusters is given, but uses_clusters isn't set");
 }
 
 static void assignments_are_counted(void) {
   randtest_Design design = design_of((randtest_Trial){
       .labels = COLUMN(0, 0, 1, 1, 0, 1),
-      .strata = COLUMN(1, 1, 1, 1, 2, 2),
-      .clusters = COLUMN(1, 1, 2, 3, 4, 5),
+      .uses_strata = true, .strata = COLUMN(1, 1, 1, 1, 2, 2),
+      .uses_clusters = true, .clusters = COLUMN(1, 1, 2, 3, 4, 5),
   });
   randtest_IntOrNone count = randtest_Design_count(&design);
   assert(count.is_some && count.value == 3 * 2);
@@ -276,6 +303,7 @@ static void each_draw_mixes_a_block_of_a_million(void) {
 int main(void) {
   a_split_cluster_is_refused();
   a_column_without_its_size_is_refused();
+  a_column_without_its_name_is_refused();
   assignments_are_counted();
   an_exact_test_reports_failed_evaluations();
   a_sampled_test_reports_failed_evaluations();
