@@ -18,7 +18,8 @@ test "the tea tasting has a p-value of 1 in 70" {
 test "the plan's tail and tolerance decide what's extreme" {
   expect run(tea_tasting(), Plan { ..exact, tail: :less }, cups_right).p_value == exactly(1.0)
 
-  centered = run(tea_tasting(), Plan { exact_limit: 70 }, labels => cups_right(labels) - 2.0)
+  from_zero = Plan { ..exact, tail: :distance_from_zero }
+  centered = run(tea_tasting(), from_zero, labels => cups_right(labels) - 2.0)
   expect centered.p_value == exactly(2.0 / 70.0)
 
   lenient = run(tea_tasting(), Plan { ..exact, ties_within: 1.0 }, cups_right)

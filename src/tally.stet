@@ -6,6 +6,8 @@ pub type Tail =
   | two_sided
   | greater
   | less
+  // Those farther from zero. Center the statistic, so that zero means no effect.
+  | distance_from_zero
 
 // The default tie tolerance, as a share of the real result, or of 1 if that's larger. A result
 // that's zero on paper comes out as rounding noise, so a share of it alone would be too little.
@@ -25,7 +27,7 @@ pub spec fn Comparison.is_extreme(self, statistic: F64) -> Bool {
   match @tail {
     :greater => statistic >= @observed or (statistic - @observed).abs() <= @tie_tolerance
     :less => statistic <= @observed or (statistic - @observed).abs() <= @tie_tolerance
-    :two_sided => statistic.abs() >= @observed.abs()
+    :two_sided | :distance_from_zero => statistic.abs() >= @observed.abs()
       or (statistic.abs() - @observed.abs()).abs() <= @tie_tolerance
   }
 }
@@ -38,7 +40,7 @@ pub fn Comparison.judge(self, statistic: F64) -> Verdict {
 
   if statistic.is_nan() { return :failed }
 
-  (value, real) = if @tail == :two_sided {
+  (value, real) = if @tail is :two_sided | :distance_from_zero {
     (statistic.abs(), @observed.abs())
   } else {
     (statistic, @observed)

@@ -7,9 +7,9 @@ test "each tail looks in its own direction" {
   expect verdict(:greater, -2.0, -3.0) == :less_extreme
   expect verdict(:less, -2.0, 1.0) == :less_extreme
   expect verdict(:less, -2.0, -3.0) == :more_extreme
-  expect verdict(:two_sided, -2.0, each(-1.0, 1.0)) == :less_extreme
-  expect verdict(:two_sided, -2.0, each(-3.0, 3.0)) == :more_extreme
-  expect verdict(:two_sided, -2.0, 2.0) == :tied
+  expect verdict(:distance_from_zero, -2.0, each(-1.0, 1.0)) == :less_extreme
+  expect verdict(:distance_from_zero, -2.0, each(-3.0, 3.0)) == :more_extreme
+  expect verdict(:distance_from_zero, -2.0, 2.0) == :tied
 }
 
 test "rounding doesn't break a tie, even at zero" {

@@ -80,7 +80,7 @@ fn true_p_value(people: [Person], tail: Tail) -> F64 {
   real = score(people, people.map(person => person.label))
   scores = all_allowed(people).map(labels => score(people, labels))
   extreme = scores.count(other => match tail {
-    :two_sided => other.abs() >= real.abs()
+    :two_sided | :distance_from_zero => other.abs() >= real.abs()
     :greater => other >= real
     :less => other <= real
   })

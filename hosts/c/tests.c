@@ -164,7 +164,8 @@ static void a_tolerance_keeps_ties_that_rounding_splits(void) {
   randtest_Design design =
       design_of((randtest_Trial){.labels = COLUMN(1, 1, 1, 1, 1, 0, 0, 0, 0, 0)});
   double outcomes[] = {0.7, 0.3, 0.6, 0.4, 0.7, 0.1, 0.4, 0.3, 0.2, 0.6};
-  randtest_Plan plan = {.exact_limit = 252, .ties_within = 1e-6};
+  randtest_Plan plan = {
+      .tail = randtest_Tail_distance_from_zero, .exact_limit = 252, .ties_within = 1e-6};
   randtest_ReportOrTestProblem result = randtest_run(&design, &plan, difference_in_means, outcomes);
   assert(result.kind == randtest_ReportOrTestProblem_ok);
 
@@ -172,6 +173,40 @@ static void a_tolerance_keeps_ties_that_rounding_splits(void) {
   assert(result.ok.tally.more_extreme == 14 && result.ok.tally.tied == 22);
   assert(result.ok.p_value.high == 36.0 / 252);
   randtest_drop_Design(&design);
+}
+
+static randtest_Report test_example(randtest_Plan plan) {
+  double fall_in_pressure[PATIENTS] = {
+      9, 12, 7, 3, 5, 4, 8, 6, 11, 8, 1, 4, 2, 6, 10, 7, 9, 7, 3, 6, 0, 5, 8, 12};
+  randtest_Design design = design_of((randtest_Trial){
+      .labels = {arm, PATIENTS},
+      .uses_strata = true, .strata = {region, PATIENTS},
+      .uses_clusters = true, .clusters = {practice, PATIENTS},
+  });
+  randtest_ReportOrTestProblem result =
+      randtest_run(&design, &plan, difference_in_means, fall_in_pressure);
+  assert(result.kind == randtest_ReportOrTestProblem_ok);
+  randtest_drop_Design(&design);
+  return result.ok;
+}
+
+static void expect_tally(randtest_Tally tally, int more_extreme, int tied, int less_extreme) {
+  assert(tally.more_extreme == more_extreme && tally.tied == tied);
+  assert(tally.less_extreme == less_extreme && tally.failed == 0);
+}
+
+static void a_plan_can_ask_for_distance_from_zero(void) {
+  randtest_Report exact =
+      test_example((randtest_Plan){.tail = randtest_Tail_distance_from_zero, .exact_limit = 400});
+  expect_tally(exact.tally, 12, 2, 386);
+  assert(exact.p_value.low == 0.035 && exact.p_value.high == 0.035);
+
+  randtest_Report sampled = test_example((randtest_Plan){
+      .tail = randtest_Tail_distance_from_zero, .samples = 9999, .seed = 2027, .confidence = 0.99});
+  expect_tally(sampled.tally, 304, 43, 9653);
+  assert(sampled.p_value.low == 0.0347 && sampled.p_value.high == 0.0347);
+  assert(fabs(sampled.confidence_interval.low - 0.0301) < 5e-5);
+  assert(fabs(sampled.confidence_interval.high - 0.0396) < 5e-5);
 }
 
 // The claims start from the plan as Stet sees it, so this checks that it's the one that C wrote.
@@ -308,6 +343,7 @@ int main(void) {
   an_exact_test_reports_failed_evaluations();
   a_sampled_test_reports_failed_evaluations();
   a_tolerance_keeps_ties_that_rounding_splits();
+  a_plan_can_ask_for_distance_from_zero();
   a_tolerance_of_any_size_is_used_as_written();
   threads_that_share_a_design_get_the_same_sample();
   a_million_participants_are_counted_and_sampled();
