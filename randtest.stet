@@ -114,11 +114,21 @@ export fn run(design: Design, plan: Plan, statistic: fn([Label]) -> F64) -> Repo
 
   // The p-value is a share of all the evaluations, in which ties count and failures raise the top.
   claim if succeeds {
-    extreme = extreme_evaluations(comparison_for(plan, result))
+    extreme = extreme_evaluations(comparison_for(plan.tail, result))
     result.tally.more_extreme + result.tally.tied == extreme
       and result.tally.failed == failed_evaluations()
       and result.p_value.low == F64(extreme) / F64(evaluate.calls.size)
       and result.p_value.high == F64(extreme + failed_evaluations()) / F64(evaluate.calls.size)
+  }
+
+  // A two-sided p-value is twice the smaller one-sided one, and at most 1.
+  claim if succeeds and plan.tail == :two_sided {
+    greater = extreme_evaluations(comparison_for(:greater, result))
+    less = extreme_evaluations(comparison_for(:less, result))
+    smaller = min(greater, less)
+    result.p_value.low == doubled(F64(smaller) / F64(evaluate.calls.size))
+      and result.p_value.high
+        == doubled(F64(smaller + failed_evaluations()) / F64(evaluate.calls.size))
   }
 
   // It's never zero.
@@ -135,7 +145,7 @@ export fn run(design: Design, plan: Plan, statistic: fn([Label]) -> F64) -> Repo
   // A sample's interval runs from the lower limit if no failed draw was extreme to the upper limit
   // if they all were. Each limit has half of the plan's risk.
   claim if succeeds and not is_exact {
-    hits = extreme_evaluations(comparison_for(plan, result)) - 1
+    hits = extreme_evaluations(comparison_for(plan.tail, result)) - 1
     risk = (1.0 - plan.confidence) / 2.0
     low = max(binomial.lower_limit(hits, plan.samples, risk), design.smallest_p_value())
     high = binomial.upper_limit(hits + failed_evaluations(), plan.samples, risk)
@@ -179,8 +189,12 @@ export fn run(design: Design, plan: Plan, statistic: fn([Label]) -> F64) -> Repo
   Report { method, observed, tie_tolerance, tally, p_value, confidence_interval }
 }
 
-spec fn comparison_for(plan: Plan, report: Report) -> Comparison {
-  Comparison { tail: plan.tail, observed: report.observed, tie_tolerance: report.tie_tolerance }
+spec fn comparison_for(tail: Tail, report: Report) -> Comparison {
+  Comparison { tail, observed: report.observed, tie_tolerance: report.tie_tolerance }
+}
+
+spec fn doubled(probability: F64) -> F64 {
+  if probability < 0.5 { 2.0 * probability } else { 1.0 }
 }
 
 spec fn Plan.is_valid(self) -> Bool {

@@ -79,11 +79,14 @@ fn score(people: [Person], labels: [Int]) -> Int {
 fn true_p_value(people: [Person], tail: Tail) -> F64 {
   real = score(people, people.map(person => person.label))
   scores = all_allowed(people).map(labels => score(people, labels))
-  extreme = scores.count(other => match tail {
-    :two_sided | :distance_from_zero => other.abs() >= real.abs()
-    :greater => other >= real
-    :less => other <= real
-  })
+  greater = scores.count(other => other >= real)
+  less = scores.count(other => other <= real)
+  extreme = match tail {
+    :two_sided => min(2 * min(greater, less), scores.size)
+    :greater => greater
+    :less => less
+    :distance_from_zero => scores.count(other => other.abs() >= real.abs())
+  }
 
   F64(extreme) / F64(scores.size)
 }
@@ -108,6 +111,19 @@ test "an exact p-value is the model's" (seed: u64, tail: Tail) {
   p_value = run(design_of(people), plan, labels => F64(score(people, labels))).p_value
   expect p_value.low == true_p_value(people, tail)
   expect p_value.high == p_value.low
+}
+
+test "a two-sided p-value doesn't depend on the statistic's zero, or on its sign" (
+  seed: u64,
+  shift: i16,
+) {
+  people = make_people(seed)
+  plan = Plan { exact_limit: each(0, 1000), samples: 40, seed }
+  sign = each(1, -1)
+  plain = run(design_of(people), plan, labels => F64(score(people, labels)))
+  moved = run(design_of(people), plan, labels => F64(sign * score(people, labels) + shift))
+  expect moved.p_value == plain.p_value
+  expect moved.confidence_interval == plain.confidence_interval
 }
 
 test "the bounds hold the true p-value, whichever evaluations fail" (seed: u64, tail: Tail) {
