@@ -3,7 +3,6 @@
 ## Open questions
 - **Which counts are kept when clusters differ in size?** The spec says "the design's group counts". We keep the number of *clusters* with each label in each block, since clusters are what was randomized. The number of participants with a label can then vary.
 - **Is an unfinished block tested as it stands?** We assume so. Its counts are read from the real assignment, so the test is conditional on them. The planned block size isn't an input.
-- **What is "as extreme" in a two-sided test?** We take it as at least as far from zero, and don't double the smaller tail. The caller has to center the statistic, and nothing warns them if they don't. Take a stratum with outcomes 21 to 26 whose lowest four were treated, and one with 1 to 6 whose lowest two were. A plain difference in means gives a two-sided p of 1, though its lower tail is 0.0044. Doubling the smaller tail would give 0.0089, and needs no centering.
 - **How near is a tie?** Rounding can split results that are equal on paper, which would make a p-value too small. So by default a result ties if it's within 1e-10 × max(1, |real result|) of the real one. The caller can set another tolerance, but the default can be wrong either way with no warning:
   - Outcomes of 1 to 10, with the top five treated, give p = 0.0079 for a difference in means. Multiplied by 1e-12, they all tie, and give p = 1.
   - Ten outcomes in tenths that gave p = 0.143 gave 0.079 once a million was added to each, since rounding then split their ties.
@@ -18,10 +17,14 @@
 5. An evaluation that fails is never dropped. It's reported, and the bounds cover whatever it might have been.
 6. Sampling favors no assignment, and its interval covers the exact answer at least as often as it says.
 7. A trial is never tested without a column that it says it used.
+8. A two-sided p-value is twice the smaller one-sided one, and at most 1.
+
+Rules 3 to 6 hold for every tail.
 
 ## Other rules
 - A trial with no participants is refused for that first. Next comes a column that's named but empty, or given but not named, and the refusal is for the first such of strata, blocks and clusters. Any other refusal comes after those.
 - If the statistic fails on the real assignment, the test fails with `real_evaluation_failed`, since there's nothing to compare with.
+- A two-sided test's smaller tail is whichever of greater and less has fewer evaluations that are more extreme or tied, or greater if they have equally many. Ties count in both, and failures in neither.
 - Only NaN is a failure. An infinite statistic is compared like any other, and ties with an equal one.
 - The statistic runs in the processor's default floating-point mode, whatever the caller had set. So on x86-64, doubles round to nearest, keep subnormals and don't trap.
 - The first call of the statistic is for the real assignment. A plan that's refused makes no call.
@@ -29,4 +32,4 @@
 - Samples are drawn with replacement, so one may repeat or be the real assignment. The draws depend on the seed and on the order of the rows.
 - Block ids are local to a stratum, but a cluster id means one cluster in the whole trial. In a trial with clusters, someone who was randomized alone needs an id of their own.
 - A block whose units all have one label is accepted, and never changes.
-- An interval's low end is raised to 1 / (number of assignments), the least that an exact p-value can be. That's rounded down for a count of 2^63 or more, but never below 2.2e-308. The interval is then stretched, if need be, to contain `p_value`.
+- An interval's low end is raised to 1 / (number of assignments), the least that an exact p-value can be. That's rounded down for a count of 2^63 or more, but never below 2.2e-308. The interval is then stretched, if need be, to contain `p_value`. A two-sided test doubles it after that.

@@ -47,18 +47,28 @@ int main(void) {
 
 Name each of those three that the trial used, as well as giving it with its size: `.uses_clusters = true, .clusters = {clusters, 8}`. A trial is refused if it names a column that's empty, or gives one that it doesn't name. A column that's neither named nor given can't be noticed, and the test runs as if the trial had none. C makes a missing size 0, so `.clusters = {clusters}` counts as not given.
 
-**The statistic.** A two-sided test, which is the default, measures distance from zero, so center your statistic there. A total isn't centered, and a plain difference in means may not be if the strata have different allocation ratios.
+**The tail.** Choose it before you see the result.
 
-Results within 1e-10 × max(1, |real result|) of the real one are ties. Give the plan another tolerance, such as `.ties_within = 1e-6`, if your statistic is on a tiny scale, or has more numerical error than that, as an iterative model fit or a small difference between large numbers may. There 0 means the default, so use `DBL_MIN` to allow for no rounding.
+| `tail` | When to use it |
+|-|-|
+| `two_sided`, the default | An effect either way would matter, and the statistic rises for one and falls for the other, as a difference, a ratio or a total does. It gives twice the p-value of the smaller of `greater` and `less`, up to 1, so the statistic needn't be centered. |
+| `greater` | Only a large statistic is evidence of an effect. A statistic that only grows with the effect, such as chi-squared, F or an absolute difference, wants this. `two_sided` would double its p-value, and take unusually similar arms for an effect. |
+| `less` | Only a small statistic is evidence of an effect. |
+| `distance_from_zero` | You want the share of results that are at least as far from zero, on either side. The statistic has to be centered there, or a clear effect can get p = 1. A ratio or a total isn't centered, and a plain difference in means may not be if the strata have different allocation ratios. |
+
+**Ties.** Results within 1e-10 × max(1, |real result|) of the real one are ties. Give the plan another tolerance, such as `.ties_within = 1e-6`, if your statistic is on a tiny scale, or has more numerical error than that, as an iterative model fit or a small difference between large numbers may. There 0 means the default, so use `DBL_MIN` to allow for no rounding.
 
 **The report.**
 
 | Field | What it says |
 |-|-|
-| `tally` | How many evaluations were more extreme, tied, less extreme or failed. The real assignment is one of the ties. |
+| `tail` | The tail that was tallied. In a two-sided test it's the smaller one, `greater` or `less`, and otherwise it's the plan's. |
+| `tally` | How many evaluations were more extreme in that tail, tied, less extreme or failed. The real assignment is one of the ties. |
 | `p_value.low` | (more extreme + tied) / all. For a sample, that's the usual (hits + 1) / (samples + 1). |
 | `p_value.high` | The same, with every failed evaluation counted as extreme. Quote this one. |
 | `confidence_interval` | For a sample, a Clopper-Pearson interval for the exact p-value, widened for failures in the same way. For an exact test, it equals `p_value`. |
+
+In a two-sided test, each end of `p_value` and of `confidence_interval` is twice that, and at most 1.
 
 Threads can share a design. One that makes a design or prints its count needs a little over 1 MiB of stack. The library spends about 0.1 µs on each assignment of 30 participants, 2 µs for a thousand, and 12 ms for a million.
 
@@ -69,8 +79,9 @@ These hold for every call that returns, whatever your statistic answers.
 - **Your statistic** is called once for each evaluation and at no other time, and its answer is used unchanged. It gets the real labels first. After that it only gets the labels of an assignment that keeps those counts, with the same label for all the members of a cluster.
 - **A plan** is refused, before any call, just when a count is negative, it has samples and a confidence that isn't between 0 and 1, its tolerance is negative or not finite, or the design is over `exact_limit` and there are no samples. Any other gets a report, unless the statistic fails on the real assignment.
 - **An exact test** is run just when the count is within `exact_limit`. It evaluates every allowed assignment and none twice, which is as many as the count. A sampled test evaluates the real one and `samples` more.
-- **The p-value** is the share of the evaluations that were at least as extreme as the real result, with ties counted, and the tally has just that many as `more_extreme` or `tied`. The tolerance is your plan's, or else the default above, which is 0 for an infinite result. Failed evaluations are all reported, stay in the denominator, and count toward `p_value.high`. Both ends are more than 0 and at most 1.
-- **The confidence interval** is above 0 and at most 1, contains `p_value`, and equals it in an exact test. For a sample, it starts where it would if no failed evaluation had been extreme, and ends where it would if they all had. Its limits are worked out from the sample's counts and your plan's confidence, but that they're the right numbers is only tested.
+- **The report's tail** is your plan's. In a two-sided test, it's whichever of `greater` and `less` has fewer evaluations that are at least as extreme, or `greater` if they have equally many.
+- **The p-value** is the share of the evaluations that were at least as extreme as the real result in that tail, with ties counted, and the tally has just that many as `more_extreme` or `tied`. The tolerance is your plan's, or else the default above, which is 0 for an infinite result. Failed evaluations are all reported, stay in the denominator, and count toward `p_value.high`. A two-sided test doubles each end, up to 1. Both ends are more than 0 and at most 1.
+- **The confidence interval** is above 0 and at most 1, contains `p_value`, and equals it in an exact test. For a sample, it starts where it would if no failed evaluation had been extreme, and ends where it would if they all had. Its limits are worked out from the sample's counts and your plan's confidence, and doubled in the same way as the p-value, but that they're the right numbers is only tested.
 
 The proofs stop at the C interface, and rely on the claims of Stet's own libraries for big integers and shuffling. They don't show that a call ends, or that it never panics.
 

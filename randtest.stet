@@ -7,7 +7,10 @@ import ./src/evaluation {
   evaluate, extreme_evaluations, failed_evaluations, tally_all, tally_sample,
 }
 import ./src/listing { allowed_assignments }
-import ./src/tally { Bounds, Comparison, Tail, Tally, default_tie_tolerance }
+import ./src/tally {
+  Bounds, Comparison, SingleTail, Tail, Tally, default_tie_tolerance, doubling_keeps_order,
+  smaller_tail,
+}
 
 // How to run a test.
 pub data Plan {
@@ -38,10 +41,13 @@ pub data Report {
   observed: F64,
   // The tolerance that was used.
   tie_tolerance: F64,
+  // The tail that was tallied. In a two-sided test it's the smaller of greater and less, or greater
+  // if they're equal. In any other it's the plan's.
+  tail: SingleTail,
   tally: Tally,
   // The share of the evaluations that were at least as extreme as the real result, including that
   // one. `low` counts no failed evaluation as extreme, and `high` counts them all, so `high` is the
-  // one to quote. They're equal if none failed.
+  // one to quote. They're equal if none failed. A two-sided test doubles both, up to 1.
   p_value: Bounds,
   // Where the exact p-value is, allowing for both sampling and failed evaluations. It contains
   // `p_value`, and equals it in an exact test.
@@ -112,13 +118,23 @@ export fn run(design: Design, plan: Plan, statistic: fn([Label]) -> F64) -> Repo
 
   claim if succeeds { 0.0 <= result.tie_tolerance < F64.infinity() }
 
-  // The p-value is a share of all the evaluations, in which ties count and failures raise the top.
+  // The report's tail is the plan's, or for a two-sided test the one with fewer extreme results.
   claim if succeeds {
-    extreme = extreme_evaluations(comparison_for(plan.tail, result))
+    greater = extreme_evaluations(comparison_for(:greater, result))
+    less = extreme_evaluations(comparison_for(:less, result))
+    smaller: Tail = if less < greater { :less } else { :greater }
+    result.tail == (if plan.tail == :two_sided { smaller } else { plan.tail })
+  }
+
+  // The p-value is that tail's share of all the evaluations, in which ties count and failures raise
+  // the top.
+  claim if succeeds {
+    extreme = extreme_evaluations(comparison_for(result.tail, result))
     result.tally.more_extreme + result.tally.tied == extreme
       and result.tally.failed == failed_evaluations()
-      and result.p_value.low == F64(extreme) / F64(evaluate.calls.size)
-      and result.p_value.high == F64(extreme + failed_evaluations()) / F64(evaluate.calls.size)
+      and result.p_value.low == plan.reported(F64(extreme) / F64(evaluate.calls.size))
+      and result.p_value.high
+        == plan.reported(F64(extreme + failed_evaluations()) / F64(evaluate.calls.size))
   }
 
   // A two-sided p-value is twice the smaller one-sided one, and at most 1.
@@ -143,14 +159,15 @@ export fn run(design: Design, plan: Plan, statistic: fn([Label]) -> F64) -> Repo
   claim if succeeds and is_exact { result.confidence_interval == result.p_value }
 
   // A sample's interval runs from the lower limit if no failed draw was extreme to the upper limit
-  // if they all were. Each limit has half of the plan's risk.
+  // if they all were. Each limit has half of the plan's risk. A two-sided test doubles both ends.
   claim if succeeds and not is_exact {
-    hits = extreme_evaluations(comparison_for(plan.tail, result)) - 1
+    (hits, failed) = (result.tally.extreme() - 1, result.tally.failed)
     risk = (1.0 - plan.confidence) / 2.0
     low = max(binomial.lower_limit(hits, plan.samples, risk), design.smallest_p_value())
-    high = binomial.upper_limit(hits + failed_evaluations(), plan.samples, risk)
-    result.confidence_interval.low == min(low, result.p_value.low)
-      and result.confidence_interval.high == max(high, result.p_value.high)
+    high = binomial.upper_limit(hits + failed, plan.samples, risk)
+    share = result.tally.share()
+    result.confidence_interval.low == plan.reported(min(low, share.low))
+      and result.confidence_interval.high == plan.reported(max(high, share.high))
   }
 
   // A usable plan gets a report, unless the real assignment's evaluation fails. Any other is
@@ -174,27 +191,46 @@ export fn run(design: Design, plan: Plan, statistic: fn([Label]) -> F64) -> Repo
     default_tie_tolerance(observed)
   }
 
-  comparison = Comparison { tail: plan.tail, observed, tie_tolerance }
-  tally = match method {
+  is_two_sided = plan.tail == :two_sided
+  compared_tail: SingleTail = if is_two_sided { :greater } else { plan.tail }
+  comparison = Comparison { tail: compared_tail, observed, tie_tolerance }
+  counts = match method {
     :exact => tally_all(design, comparison, statistic)
     :sampled => tally_sample(design, comparison, plan.samples, plan.seed, statistic)
   }
 
-  p_value = tally.share()
-  confidence_interval = match method {
+  (tail, tally) = if is_two_sided { smaller_tail(counts) } else { (compared_tail, counts) }
+  prove tally.tied >= 1 and tally.failed == failed_evaluations()
+  prove tally.total() == evaluate.calls.size
+  prove tally.extreme() == extreme_evaluations(Comparison { tail, observed, tie_tolerance })
+  prove if not is_exact { 0 <= tally.extreme() - 1 <= plan.samples - tally.failed }
+
+  var p_value = tally.share()
+  var confidence_interval = match method {
     :exact => p_value
     :sampled => sampling_interval(tally, plan.confidence, design.smallest_p_value())
   }
 
-  Report { method, observed, tie_tolerance, tally, p_value, confidence_interval }
+  prove 0.0 < confidence_interval.low <= p_value.low <= p_value.high
+  prove p_value.high <= confidence_interval.high <= 1.0
+  if is_two_sided {
+    proof doubling_keeps_order(p_value, confidence_interval)
+    p_value = p_value.doubled()
+    confidence_interval = confidence_interval.doubled()
+  }
+
+  Report { method, observed, tie_tolerance, tail, tally, p_value, confidence_interval }
 }
 
-spec fn comparison_for(tail: Tail, report: Report) -> Comparison {
+spec fn comparison_for(tail: SingleTail, report: Report) -> Comparison {
   Comparison { tail, observed: report.observed, tie_tolerance: report.tie_tolerance }
 }
 
-spec fn doubled(probability: F64) -> F64 {
-  if probability < 0.5 { 2.0 * probability } else { 1.0 }
+spec fn doubled(probability: F64) -> F64 { min(2.0 * probability, 1.0) }
+
+// What the plan's test reports for a probability of the tail that it tallied.
+spec fn Plan.reported(self, probability: F64) -> F64 {
+  if @tail == :two_sided { doubled(probability) } else { probability }
 }
 
 spec fn Plan.is_valid(self) -> Bool {
@@ -220,6 +256,10 @@ fn Plan.method_for(self, assignment_count: Int?) -> Method? {
 // Returns a confidence interval for the exact p-value, which is known to be at least `floor`. Each
 // end supposes the worst of the failed evaluations, so it holds even if they weren't at random.
 fn sampling_interval(tally: Tally, confidence: F64, floor: F64) -> Bounds {
+  claim if tally.tied > 0 and floor > 0.0 {
+    0.0 < result.low <= tally.share().low and tally.share().high <= result.high <= 1.0
+  }
+
   // The real assignment wasn't drawn, so it's left out.
   draws = tally.total() - 1
   hits = tally.extreme() - 1

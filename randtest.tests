@@ -74,14 +74,15 @@ test "a design is sampled only if it's over the exact limit" {
 }
 
 // Samples a trial whose real result is beyond any other assignment's.
-fn sample_overwhelming_result(participants: Size) -> Report {
+fn sample_overwhelming_result(participants: Size, tail: Tail) -> Report {
   real = List.filled_by(participants, i => i % 2)
-  plan = Plan { exact_limit: Int.max_value(), samples: 99 }
+  plan = Plan { tail, exact_limit: Int.max_value(), samples: 99 }
   run(Design.new(Trial { labels: real }), plan, labels => if labels == real { 1.0 } else { 0.0 })
 }
 
 test "a sampled p-value isn't zero when no draw is as extreme" {
-  expect sample_overwhelming_result(100).p_value == exactly(0.01)
+  expect sample_overwhelming_result(100, :distance_from_zero).p_value == exactly(0.01)
+  expect sample_overwhelming_result(100, :two_sided).p_value == exactly(0.02)
 }
 
 fn draws(seed: u64) -> List<List<Label>> {
@@ -103,9 +104,12 @@ test "a confidence has to be between 0 and 1, unless there are no samples" {
 }
 
 test "an interval doesn't reach zero, even with more assignments than a float can count" {
-  interval = sample_overwhelming_result(each(100, 2000)).confidence_interval
+  participants = each(100, 2000)
+  interval = sample_overwhelming_result(participants, :distance_from_zero).confidence_interval
   expect 0.0 < interval.low < 1e-29
   expect interval.high.is_near(1.0 - (0.005).pow(1.0 / 99.0), 1e-12)
+  expect sample_overwhelming_result(participants, :two_sided).confidence_interval.low
+    == 2.0 * interval.low
 }
 
 test "failed evaluations raise only the top of an interval" {

@@ -24,11 +24,15 @@ pub spec fn extreme_evaluations(comparison: Comparison) -> Int {
   evaluate.calls.count(call => call.result is some(statistic) and comparison.is_extreme(statistic))
 }
 
-// True if the tally has the real assignment, and each evaluation since.
+// True if the tally has the real assignment, and each evaluation since. A tally of :greater also
+// has to count :less from its other end, since a two-sided test reads it both ways.
 spec fn is_up_to_date(tally: Tally, comparison: Comparison) -> Bool {
   tally.tied >= 1
     and tally.failed == failed_evaluations()
     and tally.more_extreme + tally.tied == 1 + extreme_evaluations(comparison)
+    and (comparison.tail != :greater
+      or tally.less_extreme + tally.tied
+        == 1 + extreme_evaluations(Comparison { ..comparison, tail: :less }))
     and tally.more_extreme + tally.tied + tally.less_extreme + tally.failed
       == 1 + evaluate.calls.size
 }

@@ -1,4 +1,6 @@
-fn verdict(tail: Tail, observed: F64, statistic: F64) -> Verdict {
+const single_tails: List<SingleTail> = [:greater, :less, :distance_from_zero]
+
+fn verdict(tail: SingleTail, observed: F64, statistic: F64) -> Verdict {
   Comparison { tail, observed, tie_tolerance: default_tie_tolerance(observed) }.judge(statistic)
 }
 
@@ -13,7 +15,7 @@ test "each tail looks in its own direction" {
 }
 
 test "rounding doesn't break a tie, even at zero" {
-  tail = each(Tail.all)
+  tail = each(single_tails)
   expect verdict(tail, 0.1 + 0.2, 0.3) == :tied
   expect verdict(tail, (0.1 + 0.2) * 1e30, 0.3e30) == :tied
   expect verdict(tail, 0.1 + 0.2 - 0.3, 0.0) == :tied
@@ -28,10 +30,10 @@ test "a tolerance includes its ends" {
 
 test "an infinity is compared, and NaN has failed" {
   infinity = F64.infinity()
-  expect verdict(each(Tail.all), infinity, infinity) == :tied
+  expect verdict(each(single_tails), infinity, infinity) == :tied
   expect verdict(:greater, infinity, F64.max_value()) == :less_extreme
   expect verdict(:greater, F64.max_value(), infinity) == :more_extreme
-  expect verdict(each(Tail.all), 1.0, F64.nan()) == :failed
+  expect verdict(each(single_tails), 1.0, F64.nan()) == :failed
 }
 
 test "ties are extreme, and failures widen the share" {

@@ -138,7 +138,10 @@ test "the bounds hold the true p-value, whichever evaluations fail" (seed: u64, 
 
   expect report.tally.failed == failures and report.tally.total() == calls
   expect report.p_value.low <= true_p_value(people, tail) <= report.p_value.high
-  expect (report.p_value.low < report.p_value.high) == (failures > 0)
+
+  // Doubling may have put both ends at 1.
+  is_capped = tail == :two_sided and report.p_value.low == 1.0
+  expect (report.p_value.low < report.p_value.high) == (failures > 0 and not is_capped)
 }
 
 fn contains(outer: Bounds, inner: Bounds) -> Bool {
@@ -165,7 +168,9 @@ test "a sample's bounds hold what they would have been, whichever draws fail" (
   expect calls == 41 and report.tally.total() == calls and report.tally.failed == failures
   expect contains(report.p_value, whole.p_value)
   expect contains(report.confidence_interval, whole.confidence_interval)
-  expect (report.p_value == whole.p_value) == (failures == 0)
+
+  is_capped = tail == :two_sided and report.p_value.low == 1.0
+  expect (report.p_value == whole.p_value) == (failures == 0 or is_capped)
 }
 
 // Dropping these failures, or supposing that they're like the other draws, would miss the answer.

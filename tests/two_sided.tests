@@ -2,7 +2,7 @@
 
 import /randtest { Plan, Report, run }
 import /src/design { Design, Trial }
-import /src/tally { Bounds }
+import /src/tally { Bounds, Tally }
 
 fn exactly(share: F64) -> Bounds { Bounds { low: share, high: share } }
 
@@ -36,7 +36,19 @@ test "the most extreme result is significant, though the statistic isn't centere
   shift = each(0.0, 100.0)
   report = test_uneven_strata(exact, difference => difference + shift)
   expect report.observed == 4.0 + shift
+  expect report.tail == :less and report.tally == Tally { tied: 1, less_extreme: 224 }
   expect report.p_value == exactly(2.0 / 225.0)
+}
+
+test "negating the statistic changes only the tail" {
+  report = test_uneven_strata(exact, difference => -difference)
+  expect report.tail == :greater and report.tally == Tally { tied: 1, less_extreme: 224 }
+  expect report.p_value == exactly(2.0 / 225.0)
+}
+
+test "distance from zero misses that result" {
+  report = test_uneven_strata(Plan { ..exact, tail: :distance_from_zero }, difference => difference)
+  expect report.tail == :distance_from_zero and report.p_value == exactly(1.0)
 }
 
 test "a risk ratio of a third is significant" {
@@ -50,4 +62,52 @@ test "a risk ratio of a third is significant" {
   // This is twice the sum of C(24, k) C(56, 40 - k) / C(80, 40), for k from 0 to 6.
   fisher = 0.006602
   expect report.confidence_interval.low < fisher < report.confidence_interval.high < 0.05
+}
+
+// One person is treated, and the statistic is their outcome. People are numbered from 1.
+fn test_one_treated(outcomes: [F64], treated: Int) -> Report {
+  design = Design.new(Trial { labels: List.filled_by(outcomes.size, i => Int(i + 1 == treated)) })
+  run(design, exact, labels => outcomes[labels.find(1) else panic("nobody was treated")])
+}
+
+test "equal tails are reported as greater, and doubling stops at 1" {
+  report = test_one_treated([1.0, 2.0, 2.0, 2.0, 3.0], 2)
+  expect report.tail == :greater
+  expect report.tally == Tally { more_extreme: 1, tied: 3, less_extreme: 1 }
+  expect report.p_value == exactly(1.0)
+}
+
+fn numbers_to_ten(failures: Int) -> List<F64> {
+  List.filled_by(10, i => if i < 10 - failures { F64(i + 1) } else { F64.nan() })
+}
+
+test "failures count in neither tail, and widen the doubled bounds" {
+  report = test_one_treated(numbers_to_ten(failures: 1), 8)
+  expect report.tail == :greater
+  expect report.tally == Tally { more_extreme: 1, tied: 1, less_extreme: 7, failed: 1 }
+  expect report.p_value == Bounds { low: 0.4, high: 0.6 }
+  expect report.confidence_interval == report.p_value
+
+  capped = test_one_treated(numbers_to_ten(failures: 3), 4)
+  expect capped.p_value == Bounds { low: 0.8, high: 1.0 }
+  expect capped.confidence_interval == capped.p_value
+}
+
+test "a sample's p-value and interval are doubled" {
+  design = Design.new(Trial { labels: List.filled_by(100, i => Int(i >= 50)) })
+  outcomes = List.filled_by(100, i => i + 1)
+  plan = Plan { samples: 999, confidence: 0.99 }
+  var calls = 0
+  report = run(design, plan, labels => {
+    calls += 1
+    arm_total(outcomes, labels, 1)
+  })
+
+  expect calls == 1000
+  expect report.tail == :greater and report.tally == Tally { tied: 1, less_extreme: 999 }
+  expect report.p_value == exactly(0.002)
+  expect (report.confidence_interval.high - 0.010579).abs() < 5e-7
+
+  greater = run(design, Plan { ..plan, tail: :greater }, labels => arm_total(outcomes, labels, 1))
+  expect report.confidence_interval.low == 2.0 * greater.confidence_interval.low
 }

@@ -49,6 +49,7 @@ static bool run_and_print(const randtest_Design *design, randtest_Plan plan) {
   randtest_Report report = result.ok;
   bool is_exact = report.method == randtest_Method_exact;
   printf("%s test of a difference of %.2f\n", is_exact ? "Exact" : "Sampled", report.observed);
+  printf("  The smaller tail is %s\n", report.tail == randtest_Tail_greater ? "greater" : "less");
   printf("  %" PRId64 " evaluations: %" PRId64 " more extreme, %" PRId64 " tied, %" PRId64 " failed\n",
          randtest_Tally_total(&report.tally), report.tally.more_extreme, report.tally.tied,
          report.tally.failed);

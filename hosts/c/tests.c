@@ -195,9 +195,17 @@ static void expect_tally(randtest_Tally tally, int more_extreme, int tied, int l
   assert(tally.less_extreme == less_extreme && tally.failed == 0);
 }
 
+static void the_default_is_twice_the_smaller_tail(void) {
+  randtest_Report report = test_example((randtest_Plan){.exact_limit = 400});
+  assert(report.tail == randtest_Tail_greater);
+  expect_tally(report.tally, 6, 1, 393);
+  assert(report.p_value.low == 0.035 && report.p_value.high == 0.035);
+}
+
 static void a_plan_can_ask_for_distance_from_zero(void) {
   randtest_Report exact =
       test_example((randtest_Plan){.tail = randtest_Tail_distance_from_zero, .exact_limit = 400});
+  assert(exact.tail == randtest_Tail_distance_from_zero);
   expect_tally(exact.tally, 12, 2, 386);
   assert(exact.p_value.low == 0.035 && exact.p_value.high == 0.035);
 
@@ -295,7 +303,7 @@ static void a_million_participants_are_counted_and_sampled(void) {
   randtest_Plan plan = {.exact_limit = INT64_MAX, .samples = 99, .confidence = 0.99};
   randtest_ReportOrTestProblem result = randtest_run(&design, &plan, odd_rows_treated, NULL);
   assert(result.kind == randtest_ReportOrTestProblem_ok);
-  assert(result.ok.p_value.high == 0.01 && result.ok.confidence_interval.low > 0);
+  assert(result.ok.p_value.high == 0.02 && result.ok.confidence_interval.low > 0);
   randtest_drop_Design(&design);
 }
 
@@ -343,6 +351,7 @@ int main(void) {
   an_exact_test_reports_failed_evaluations();
   a_sampled_test_reports_failed_evaluations();
   a_tolerance_keeps_ties_that_rounding_splits();
+  the_default_is_twice_the_smaller_tail();
   a_plan_can_ask_for_distance_from_zero();
   a_tolerance_of_any_size_is_used_as_written();
   threads_that_share_a_design_get_the_same_sample();
