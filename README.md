@@ -87,7 +87,8 @@ The proofs stop at the C interface, and rely on the claims of Stet's own librari
 
 ## What's only tested
 - That sampling is fair: it favors no assignment, each draw is independent of those before it, blocks are independent of each other, and one draw mixes a block of up to a million. These are statistical tests, so a small enough bias would pass. Also that a seed repeats its draws.
-- The Clopper-Pearson limits, against 60-digit references, and that they rise with the number of hits. So it's only tested that an interval covers the exact answer as often as it says, and that one with failures contains whatever it would have been without them.
+- The Clopper-Pearson limits, against 60-digit references, and that they rise with the number of hits. So it's only tested that an interval covers the exact answer as often as it says, even when a two-sided sample picks the wrong tail, and that one with failures contains whatever it would have been without them.
+- That a two-sided test calls your statistic on the same assignments as a one-sided one, and that with no effect, an exact p-value is small no more often than it should be.
 - How the floor of an interval is rounded for a design with 2^63 assignments or more.
 - How the tally divides the extreme results into `more_extreme` and `tied`, and which reason a refusal gives.
 - The C interface, and sharing a design between threads.

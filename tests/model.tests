@@ -2,7 +2,7 @@
 // keeps those that the spec allows. The model calls nothing of the library's.
 
 import random
-import /randtest { Plan, run }
+import /randtest { Plan, Report, run }
 import /src/design { Design, Trial }
 import /src/tally { Bounds, Tail }
 
@@ -173,24 +173,73 @@ test "a sample's bounds hold what they would have been, whichever draws fail" (
   expect (report.p_value == whole.p_value) == (failures == 0 or is_capped)
 }
 
+// Runs a test in which some evaluations fail, and also returns what the statistic was given.
+fn run_with_failures(people: [Person], plan: Plan) -> (Report, List<List<Int>>) {
+  var rng = random.stream(plan.seed, 1), asked = List<List<Int>>()
+  failure_rate = rng.choice([0.0, 0.1, 0.5]) else panic("there are three rates")
+  report = run(design_of(people), plan, labels => {
+    asked.push(copy labels)
+    if asked.size > 1 and rng.chance(failure_rate) { F64.nan() } else { F64(score(people, labels)) }
+  })
+
+  (report, asked)
+}
+
+fn twice(bounds: Bounds) -> Bounds {
+  Bounds { low: min(bounds.low + bounds.low, 1.0), high: min(bounds.high + bounds.high, 1.0) }
+}
+
+test "a two-sided test makes the calls of a one-sided one, and doubles the smaller" (seed: u64) {
+  people = make_people(seed)
+  plan = Plan { exact_limit: each(0, 1000), samples: 40, seed, ties_within: each(0.0, 1.0) }
+  (report, asked) = run_with_failures(people, plan)
+  (greater, greater_asked) = run_with_failures(people, Plan { ..plan, tail: :greater })
+  (less, less_asked) = run_with_failures(people, Plan { ..plan, tail: :less })
+  expect asked == greater_asked and asked == less_asked
+
+  smaller = if less.p_value.low < greater.p_value.low { less } else { greater }
+  expect report == Report {
+    ..smaller,
+    p_value: twice(smaller.p_value),
+    confidence_interval: twice(smaller.confidence_interval),
+  }
+}
+
+test "with no effect, p is at most a level for no more than that share of trials" (
+  seed: u64,
+  tail: Tail,
+) {
+  people = make_people(seed)
+  p_values = all_allowed(people).map(real => {
+    trial = List.filled_by(people.size, i => Person { ..people[i], label: real[i] })
+    plan = Plan { tail, exact_limit: 1000 }
+    run(design_of(trial), plan, labels => F64(score(people, labels))).p_value.low
+  })
+
+  for level in p_values {
+    expect F64(p_values.count(p => p <= level)) / F64(p_values.size) <= level
+  }
+}
+
 // Dropping these failures, or supposing that they're like the other draws, would miss the answer.
 test "90% intervals still cover the exact p-value if only one side's evaluations fail" {
-  do_extreme_ones_fail = each(true, false)
+  do_high_ones_fail = each(true, false)
+  tail = each(Tail.all)
   var covered = 0
   for seed in 0..u64(100) {
     people = make_people(seed)
     real = score(people, people.map(person => person.label))
     var rng = random.stream(seed, 1), calls = 0
-    plan = Plan { tail: :greater, samples: 200, seed, confidence: 0.9 }
+    plan = Plan { tail, samples: 200, seed, confidence: 0.9 }
     report = run(design_of(people), plan, labels => {
       calls += 1
       statistic = score(people, labels)
-      may_fail = calls > 1 and (statistic >= real) == do_extreme_ones_fail
+      may_fail = calls > 1 and (statistic >= real) == do_high_ones_fail
       if may_fail and rng.chance(0.5) { F64.nan() } else { F64(statistic) }
     })
 
     interval = report.confidence_interval
-    if interval.low <= true_p_value(people, :greater) <= interval.high { covered += 1 }
+    if interval.low <= true_p_value(people, tail) <= interval.high { covered += 1 }
   }
 
   expect covered >= 90

@@ -1,4 +1,4 @@
-// Two-sided tests whose answers can be worked out by hand.
+// Checks two-sided tests against answers that can be worked out exactly.
 
 import /randtest { Plan, Report, run }
 import /src/design { Design, Trial }
@@ -110,4 +110,59 @@ test "a sample's p-value and interval are doubled" {
 
   greater = run(design, Plan { ..plan, tail: :greater }, labels => arm_total(outcomes, labels, 1))
   expect report.confidence_interval.low == 2.0 * greater.confidence_interval.low
+}
+
+// How a sample's draws fell: above the real result, tied with it, or below it.
+data Split { above: Int, tied: Int, below: Int }
+
+fn splits_of(total: Int) -> List<Split> {
+  var splits = List<Split>()
+  for above in 0..=total {
+    for tied in 0..=total - above {
+      splits.push(Split { above, tied, below: total - above - tied })
+    }
+  }
+
+  splits
+}
+
+fn interval_for(drawn: Split, confidence: F64) -> Bounds {
+  // This has so many assignments that the interval's floor plays no part.
+  design = Design.new(Trial { labels: List.filled_by(20, i => i) })
+  var answers = List.filled(drawn.above, 1.0)
+    + List.filled(drawn.below, -1.0)
+    + List.filled(drawn.tied + 1, 0.0)
+  plan = Plan { samples: answers.size - 1, confidence }
+  run(design, plan, _ => answers.pop() else panic("there were too many calls")).confidence_interval
+}
+
+fn factorial(n: Int) -> F64 {
+  if n == 0 { 1.0 } else { F64(n) * factorial(n - 1) }
+}
+
+// The chance of a sample, if the design's assignments fall in these proportions.
+fn chance_of(drawn: Split, truth: Split) -> F64 {
+  parts = F64(truth.above + truth.tied + truth.below)
+  factorial(drawn.above + drawn.tied + drawn.below) * (F64(truth.above) / parts).powi(drawn.above)
+    / factorial(drawn.above) * (F64(truth.tied) / parts).powi(drawn.tied) / factorial(drawn.tied)
+    * (F64(truth.below) / parts).powi(drawn.below) / factorial(drawn.below)
+}
+
+// The sample picks the tail, and may pick the wrong one, so a one-sided interval's coverage doesn't
+// settle this. It adds up every possible sample, for true shares in fortieths.
+test "an interval covers the exact p-value as often as it says, whichever tail is picked" {
+  samples = splits_of(each(1, 6, 25))
+  confidence = each(0.5, 0.9, 0.99)
+  intervals = samples.map(drawn => interval_for(drawn, confidence))
+
+  // The real assignment ties with itself, so the true share of ties is never 0.
+  for truth in splits_of(40).filter(truth => truth.tied > 0) {
+    p_value = min(F64(min(truth.above, truth.below) + truth.tied) / 20.0, 1.0)
+    var coverage = 0.0
+    for i, drawn in samples {
+      if intervals[i].low <= p_value <= intervals[i].high { coverage += chance_of(drawn, truth) }
+    }
+
+    expect coverage >= confidence
+  }
 }
