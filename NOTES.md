@@ -1,13 +1,7 @@
 # Notes
 
 ## Open questions
-- **Which counts are kept when clusters differ in size?** The spec says "the design's group counts". We keep the number of *clusters* with each label in each block, since clusters are what was randomized. The number of participants with a label can then vary.
-- **Is an unfinished block tested as it stands?** We assume so. Its counts are read from the real assignment, so the test is conditional on them. The planned block size isn't an input.
-- **How near is a tie?** Rounding can split results that are equal on paper, which would make a p-value too small. So by default a result ties if it's within 1e-10 × max(1, |real result|) of the real one. The caller can set another tolerance, but the default can be wrong either way with no warning:
-  - Outcomes of 1 to 10, with the top five treated, give p = 0.0079 for a difference in means. Multiplied by 1e-12, they all tie, and give p = 1.
-  - Ten outcomes in tenths that gave p = 0.143 gave 0.079 once a million was added to each, since rounding then split their ties.
-
-  The library can't tell a tiny result from rounding noise. The alternative is to have no default, and refuse a plan that gives no tolerance.
+There are none.
 
 ## Rules that must always hold
 1. Every assignment that I'm asked about could have come from my trial's design: each block of each stratum keeps its group counts, and no cluster is split.
@@ -22,6 +16,9 @@
 Rules 3 to 6 hold for every tail.
 
 ## Other rules
+- The counts that are kept are of clusters, since those are what was randomized. If clusters differ in size, the number of participants with a label can vary.
+- An unfinished block is tested as it stands, with the counts that it has in the real assignment. The planned block size isn't an input.
+- A plan that gives no tie tolerance gets the default, 1e-10 × max(1, |real result|), whatever the statistic's units. README.md gives its limits.
 - A trial with no participants is refused for that first. Next comes a column that's named but empty, or given but not named, and the refusal is for the first such of strata, blocks and clusters. Any other refusal comes after those.
 - If the statistic fails on the real assignment, the test fails with `real_evaluation_failed`, since there's nothing to compare with.
 - A two-sided test's smaller tail is whichever of greater and less has fewer evaluations that are more extreme or tied, or greater if they have equally many. Ties count in both, and failures in neither.

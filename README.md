@@ -56,7 +56,11 @@ Name each of those three that the trial used, as well as giving it with its size
 | `less` | Only a small statistic is evidence of an effect. |
 | `distance_from_zero` | You want the share of results that are at least as far from zero, on either side. The statistic has to be centered there, or a clear effect can get p = 1. A ratio or a total isn't centered, and a plain difference in means may not be if the strata have different allocation ratios. |
 
-**Ties.** Results within 1e-10 × max(1, |real result|) of the real one are ties. Give the plan another tolerance, such as `.ties_within = 1e-6`, if your statistic is on a tiny scale, or has more numerical error than that, as an iterative model fit or a small difference between large numbers may. There 0 means the default, so use `DBL_MIN` to allow for no rounding.
+**Ties.** Results within 1e-10 × max(1, |real result|) of the real one are ties. The library can't tell a tiny result from rounding noise, so that default can be wrong either way, with no warning:
+- It's too wide for a statistic on a tiny scale. Outcomes of 1 to 10, with the top five treated, give p = 0.0079 for a difference in means. Multiplied by 1e-12, they all tie, and give p = 1.
+- It's too narrow for one with more numerical error, as an iterative model fit or a small difference between large numbers may have. Ten outcomes in tenths that give p = 0.143 give 0.079 once a million is added to each, since rounding then splits their ties.
+
+For those, give the plan another tolerance, such as `.ties_within = 1e-6`. There 0 means the default, so use `DBL_MIN` to allow for no rounding.
 
 **The report.**
 
@@ -95,4 +99,4 @@ The proofs stop at the C interface, and rely on the claims of Stet's own librari
 
 Some indexes, overflow, the tags in what C passes, and that the count's factors cancel to a whole number are checked at run time. A bad tag, such as an unknown `tail`, or a lack of memory aborts the process, unless the call is inside `randtest_TRY`.
 
-[NOTES.md](NOTES.md) has the open questions and the finer rules.
+[NOTES.md](NOTES.md) has the finer rules.
