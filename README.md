@@ -85,7 +85,7 @@ These hold for every call that returns, whatever your statistic answers.
 - **An exact test** is run just when the count is within `exact_limit`. It evaluates every allowed assignment and none twice, which is as many as the count. A sampled test evaluates the real one and `samples` more.
 - **The report's tail** is your plan's. In a two-sided test, it's whichever of `greater` and `less` has fewer evaluations that are at least as extreme, or `greater` if they have equally many.
 - **The p-value** is the share of the evaluations that were at least as extreme as the real result in that tail, with ties counted, and the tally has just that many as `more_extreme` or `tied`. The tolerance is your plan's, or else the default above, which is 0 for an infinite result. Failed evaluations are all reported, stay in the denominator, and count toward `p_value.high`. A two-sided test doubles each end, up to 1. Both ends are more than 0 and at most 1.
-- **The confidence interval** is above 0 and at most 1, contains `p_value`, and equals it in an exact test. For a sample, it starts where it would if no failed evaluation had been extreme, and ends where it would if they all had. Its limits are worked out from the sample's counts and your plan's confidence, and doubled in the same way as the p-value, but that they're the right numbers is only tested.
+- **The confidence interval** is above 0 and at most 1, contains `p_value`, and equals it in an exact test. For a sample, the interval of the report's tail starts where it would if no failed evaluation had been extreme in that tail, and ends where it would if they all had. A two-sided test doubles each end, up to 1. The limits are worked out from the sample's counts and your plan's confidence, but that they're the right numbers is only tested.
 
 The proofs stop at the C interface, and rely on the claims of Stet's own libraries for big integers and shuffling. They don't show that a call ends, or that it never panics.
 
