@@ -5,15 +5,17 @@ There are none.
 
 ## Rules that must always hold
 1. Every assignment that I'm asked about could have come from my trial's design: each block of each stratum keeps its group counts, and no cluster is split.
-2. An exact test asks about every allowed assignment once, and that's as many as the library counts.
+2. An exact test asks about every allowed assignment once, and that's as many as the library counts. If I give an acceptance rule, it's the rule that's asked about each.
 3. A result that ties with the real one counts as extreme.
-4. A sampled probability is never zero.
-5. An evaluation that fails is never dropped. It's reported, and the bounds cover whatever it might have been.
-6. Sampling favors no assignment, and its interval covers the exact answer at least as often as it says.
+4. A sampled probability is never zero, even if the sample fell short.
+5. An evaluation that fails is never dropped, and nor is an assignment that my rule can't tell about. It's reported, and the bounds cover whatever it might have been.
+6. Sampling favors no assignment, or with a rule no accepted one. Its interval covers the exact answer at least as often as it says, even if it fell short.
 7. A trial is never tested without a column that it says it used.
 8. A two-sided p-value is twice the smaller one-sided one, and at most 1.
+9. If I give a rule, my statistic only sees assignments that the rule accepted, and an exact test shows it each of those once.
+10. An assignment that my rule rejects never counts toward the p-value.
 
-Rules 3 to 6 hold for every tail.
+Rules 3 to 6, 9 and 10 hold for every tail.
 
 ## Other rules
 - The counts that are kept are of clusters, since those are what was randomized. If clusters differ in size, the number of participants with a label can vary.
@@ -23,10 +25,14 @@ Rules 3 to 6 hold for every tail.
 - If the statistic fails on the real assignment, the test fails with `real_evaluation_failed`, since there's nothing to compare with.
 - A two-sided test's smaller tail is whichever of greater and less has fewer evaluations that are more extreme or tied, or greater if they have equally many. Ties count in both, and failures in neither.
 - Only NaN is a failure. An infinite statistic is compared like any other, and ties with an equal one.
-- The statistic runs in the processor's default floating-point mode, whatever the caller had set. So on x86-64, doubles round to nearest, keep subnormals and don't trap.
-- The first call of the statistic is for the real assignment. A plan that's refused makes no call.
-- A design with more assignments than `exact_limit` is refused if `samples` is 0.
-- Samples are drawn with replacement, so one may repeat or be the real assignment. The draws depend on the seed and on the order of the rows.
+- The statistic and the rule run in the processor's default floating-point mode, whatever the caller had set. So on x86-64, doubles round to nearest, keep subnormals and don't trap.
+- The first call of the rule, and of the statistic, is for the real assignment. Unless the rule accepts it, the test is refused with `real_assignment_rejected` or `real_assignment_undecided`, and the statistic isn't called. A plan that's refused makes no call of either.
+- A draw limit below `samples` is refused with `draw_limit_too_low`, even for an exact test, and so is a negative one with no samples. Any other fault in the plan comes first, including `too_many_assignments`.
+- A design with more assignments than `exact_limit` is refused if `samples` is 0. That limit, and an interval's floor, go by the design's whole count, however few a rule accepts.
+- Counting what a rule accepts is refused if the design has more assignments than the limit, so always if that's 0 or negative. The rule needn't accept the real assignment, and isn't asked about it first.
+- Samples are drawn with replacement, so one may repeat or be the real assignment. The draws depend on the seed and on the order of the rows, and not on a rule.
+- A rule is asked about every draw, even one that repeats or is the real assignment. A draw that it rejects isn't a sample, and any other is. Drawing stops at the last sample or at the draw limit, which the first call, for the real assignment, doesn't count toward.
+- A test falls short only if it's sampled and has fewer samples than the plan asks for. Its p-value and interval are those of the samples that it has. With none, p is 1 and the interval ends at 1.
 - Block ids are local to a stratum, but a cluster id means one cluster in the whole trial. In a trial with clusters, someone who was randomized alone needs an id of their own.
 - A block whose units all have one label is accepted, and never changes.
 - An interval's low end is raised to 1 / (number of assignments), the least that an exact p-value can be. That's rounded down for a count of 2^63 or more, but never below 2.2e-308. The interval is then stretched, if need be, to contain `p_value`. A two-sided test doubles it after that.
