@@ -1,5 +1,6 @@
 // Randomization tests that follow the way a trial's treatments were assigned.
 
+import ./src/acceptance
 import ./src/assignment { Assignment, Label, has_same_counts }
 import ./src/binomial
 import ./src/design { Design }

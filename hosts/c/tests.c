@@ -343,6 +343,43 @@ static void each_draw_mixes_a_block_of_a_million(void) {
   randtest_drop_Design(&design);
 }
 
+// Each person's baseline is their number, from 1.
+static int64_t treated_baseline(randtest_IntSlice labels) {
+  int64_t total = 0;
+  for (size_t i = 0; i < labels.size; i++) total += labels.data[i] * (int64_t)(i + 1);
+  return total;
+}
+
+struct balance {
+  int64_t low, high;
+  int64_t calls;
+};
+
+static randtest_Answer is_balanced(void *context, randtest_IntSlice labels) {
+  struct balance *balance = context;
+  balance->calls++;
+  int64_t total = treated_baseline(labels);
+  return balance->low <= total && total <= balance->high;
+}
+
+static void balanced_assignments_of_24_practices_are_counted(void) {
+  int64_t labels[24];
+  for (int i = 0; i < 24; i++) labels[i] = i % 2;
+  randtest_Design design = design_of((randtest_Trial){.labels = {labels, 24}});
+  struct balance balance = {.low = 148, .high = 152};
+  randtest_AnswerCountsOrCountProblem counts =
+      randtest_count_accepted(&design, 2704155, is_balanced, &balance);
+  assert(counts.kind == randtest_AnswerCountsOrCountProblem_failed && balance.calls == 0);
+  expect_text(randtest_CountProblem_message(counts.failed),
+              "the design has more assignments than the limit");
+
+  counts = randtest_count_accepted(&design, 2704156, is_balanced, &balance);
+  assert(counts.kind == randtest_AnswerCountsOrCountProblem_ok && balance.calls == 2704156);
+  assert(counts.ok.accepted == 304526 && counts.ok.rejected == 2399630);
+  assert(counts.ok.undecided == 0);
+  randtest_drop_Design(&design);
+}
+
 int main(void) {
   a_split_cluster_is_refused();
   a_column_without_its_size_is_refused();
@@ -357,5 +394,6 @@ int main(void) {
   threads_that_share_a_design_get_the_same_sample();
   a_million_participants_are_counted_and_sampled();
   each_draw_mixes_a_block_of_a_million();
+  balanced_assignments_of_24_practices_are_counted();
   puts("The C tests passed.");
 }
