@@ -7,19 +7,19 @@
 import ./randtest { Plan, Report, run }
 import ./src/assignment { Assignment, Label, has_same_counts }
 import ./src/design { Design, Trial }
-import ./src/evaluation { evaluate }
+import ./src/evaluation { Outcome, evaluate }
 
 pub port Caller {
   statistic(labels: [Label]) -> F64
 }
 
 // An evaluation is one call, with that assignment's labels, and its answer is used unchanged.
-pub fn evaluate_for_caller(design: Design, assignment: Assignment) -> F64 {
+pub fn evaluate_for_caller(design: Design, assignment: Assignment) -> Outcome {
   claim Caller.statistic.calls.size == 1
   claim before Caller.statistic(labels) { design.has_labels(assignment, labels) }
-  claim last Caller.statistic returned answer and identical(answer, result)
+  claim last Caller.statistic returned answer and identical(Outcome.accepted(answer), result)
 
-  evaluate(design, assignment, labels => Caller.statistic(labels))
+  evaluate(design, assignment, _ => :accept, labels => Caller.statistic(labels))
 }
 
 pub fn test_design(design: Design, plan: Plan) -> Report {

@@ -1,6 +1,6 @@
 // Randomization tests that follow the way a trial's treatments were assigned.
 
-import ./src/acceptance
+import ./src/acceptance { Answer }
 import ./src/assignment { Assignment, Label, has_same_counts }
 import ./src/binomial
 import ./src/design { Design }
@@ -55,6 +55,19 @@ pub data Report {
   confidence_interval: Bounds,
 }
 
+// What a test with an acceptance rule found.
+pub data ConstrainedReport {
+  // This leaves out the assignments that the rule rejected.
+  report: Report,
+  // How many assignments the rule rejected, or in a sampled test how many draws.
+  rejected: Size,
+  // How many of the tally's failures were the rule's, because it couldn't tell.
+  undecided: Size,
+  // True if the draws ran out before there were as many samples as the plan asks for. The report is
+  // then of the samples that there were.
+  fell_short: Bool,
+}
+
 // Why a test has no report.
 pub type TestProblem =
   | negative_count
@@ -63,6 +76,11 @@ pub type TestProblem =
   | too_many_assignments
   // The statistic failed on the real assignment, so there's nothing to compare the others with.
   | real_evaluation_failed
+  // The rest are only for a test with an acceptance rule. This one's draw limit is below samples.
+  | draw_limit_too_low
+  | real_assignment_rejected
+  // The rule couldn't tell about the real assignment.
+  | real_assignment_undecided
 
 // Describes the problem in English.
 export fn TestProblem.message(self) -> Text {
@@ -72,6 +90,9 @@ export fn TestProblem.message(self) -> Text {
     :bad_tie_tolerance => "ties_within must be finite and not negative"
     :too_many_assignments => "the design has more assignments than exact_limit, and samples is 0"
     :real_evaluation_failed => "the statistic failed on the real assignment"
+    :draw_limit_too_low => "draw_limit can't be less than samples"
+    :real_assignment_rejected => "the rule rejects the real assignment"
+    :real_assignment_undecided => "the rule can't tell about the real assignment"
   }
 }
 
@@ -107,7 +128,9 @@ export fn run(design: Design, plan: Plan, statistic: fn([Label]) -> F64) -> Repo
 
   // The others are compared with the statistic of the real assignment.
   claim if succeeds {
-    any evaluate(_, asked, _) returned answer { asked == design.real and answer == result.observed }
+    any evaluate(_, asked, _) returned answer {
+      asked == design.real and answer == :accepted(result.observed)
+    }
   }
 
   // The tolerance is the plan's, or else the default. It's never negative, infinite or NaN.
@@ -180,10 +203,33 @@ export fn run(design: Design, plan: Plan, statistic: fn([Label]) -> F64) -> Repo
 
   claim if not is_usable { fails and evaluate never called }
 
+  run_constrained(design, plan, plan.samples, _ => :accept, statistic).report
+}
+
+// Tests a trial whose assignment was drawn only from those that a rule accepts.
+//
+// `rule` gets the same labels as `statistic`, and is asked once about each assignment or draw,
+// starting with the real assignment. Only those that it accepts go on to `statistic`.
+//
+// A sampled test draws until it has `plan.samples` that aren't rejected, or has made `draw_limit`
+// draws. That limit can't be less than `plan.samples`, even if the test is exact.
+export fn run_constrained(
+  design: Design,
+  plan: Plan,
+  draw_limit: Int,
+  rule: fn([Label]) -> Answer,
+  statistic: fn([Label]) -> F64,
+) -> ConstrainedReport fails TestProblem {
   plan.validate()
   method = plan.method_for(design.count()) else fail :too_many_assignments
+  if draw_limit < plan.samples { fail :draw_limit_too_low }
 
-  observed = evaluate(design, design.real, statistic)
+  observed = match evaluate(design, design.real, rule, statistic) {
+    :rejected => fail :real_assignment_rejected
+    :undecided => fail :real_assignment_undecided
+    :accepted(answer) => answer
+  }
+
   if observed.is_nan() { fail :real_evaluation_failed }
 
   tie_tolerance = if plan.ties_within > 0.0 {
@@ -196,15 +242,21 @@ export fn run(design: Design, plan: Plan, statistic: fn([Label]) -> F64) -> Repo
   compared_tail: SingleTail = if is_two_sided { :greater } else { plan.tail }
   comparison = Comparison { tail: compared_tail, observed, tie_tolerance }
   counts = match method {
-    :exact => tally_all(design, comparison, statistic)
-    :sampled => tally_sample(design, comparison, plan.samples, plan.seed, statistic)
+    :exact => tally_all(design, comparison, rule, statistic)
+    :sampled =>
+      tally_sample(design, comparison, plan.samples, draw_limit, plan.seed, rule, statistic)
   }
 
-  (tail, tally) = if is_two_sided { smaller_tail(counts) } else { (compared_tail, counts) }
+  (tail, tally) = if is_two_sided {
+    smaller_tail(counts.tally)
+  } else {
+    (compared_tail, counts.tally)
+  }
+
   prove tally.tied >= 1 and tally.failed == failed_evaluations()
-  prove tally.total() == evaluate.calls.size
+  prove tally.total() == evaluate.calls.size - counts.rejected
   prove tally.extreme() == extreme_evaluations(Comparison { tail, observed, tie_tolerance })
-  prove if not is_exact { 0 <= tally.extreme() - 1 <= plan.samples - tally.failed }
+  prove if method == :sampled { 0 <= tally.extreme() - 1 <= plan.samples - tally.failed }
 
   var p_value = tally.share()
   var confidence_interval = match method {
@@ -220,7 +272,12 @@ export fn run(design: Design, plan: Plan, statistic: fn([Label]) -> F64) -> Repo
     confidence_interval = confidence_interval.doubled()
   }
 
-  Report { method, observed, tie_tolerance, tail, tally, p_value, confidence_interval }
+  ConstrainedReport {
+    report: Report { method, observed, tie_tolerance, tail, tally, p_value, confidence_interval },
+    rejected: counts.rejected,
+    undecided: counts.undecided,
+    fell_short: method == :sampled and tally.total() - 1 < plan.samples,
+  }
 }
 
 spec fn comparison_for(tail: SingleTail, report: Report) -> Comparison {

@@ -1,6 +1,7 @@
-// Asks the caller for the statistic of each assignment in a test.
+// Asks the caller about each assignment in a test.
 
 import random
+import ./acceptance { Answer }
 import ./assignment {
   Assignment, Label, comes_before, has_same_counts, is_not_before_itself, same_counts_carry_over,
 }
@@ -8,37 +9,86 @@ import ./design { Design }
 import ./listing { allowed_assignments, first_position, next_position, position }
 import ./tally { Comparison, Tally }
 
-// The only place that calls the caller's statistic. Its claims are in proved.stet, where they can
-// name those calls.
-pub fn evaluate(design: Design, assignment: Assignment, statistic: fn([Label]) -> F64) -> F64 {
-  statistic(design.labels(assignment))
+// What came of an evaluation. Only an accepted assignment has a statistic.
+pub type Outcome = rejected | undecided | accepted(F64)
+
+// The only place where a test calls the caller's rule or statistic. Its claims are in proved.stet,
+// where they can name those calls.
+pub fn evaluate(
+  design: Design,
+  assignment: Assignment,
+  rule: fn([Label]) -> Answer,
+  statistic: fn([Label]) -> F64,
+) -> Outcome {
+  labels = design.labels(assignment)
+  match rule(labels) {
+    :reject => :rejected
+    :cannot_tell => :undecided
+    :accept => :accepted(statistic(labels))
+  }
 }
 
-// How many of the evaluations so far have failed.
+// How a test's evaluations came out. The undecided ones are among the tally's failures, and the
+// rejected ones aren't in it.
+pub data Counts { tally: Tally = Tally {}, rejected: Size = 0, undecided: Size = 0 }
+
+fn Counts.record(edit self, outcome: Outcome, comparison: Comparison) {
+  match outcome {
+    :rejected => @rejected += 1
+    :undecided => {
+      @undecided += 1
+      @tally.record(:failed)
+    }
+    :accepted(statistic) => @tally.record(comparison.judge(statistic))
+  }
+}
+
+// How many of the evaluations so far the rule has rejected.
+pub spec fn rejected_evaluations() -> Int {
+  evaluate.calls.count(call => call.result is some(:rejected))
+}
+
+// How many of the evaluations so far the rule couldn't tell about.
+pub spec fn undecided_evaluations() -> Int {
+  evaluate.calls.count(call => call.result is some(:undecided))
+}
+
+// How many of the evaluations so far have failed, in the rule or in the statistic.
 pub spec fn failed_evaluations() -> Int {
-  evaluate.calls.count(call => call.result is some(statistic) and statistic.is_nan())
+  undecided_evaluations()
+    + evaluate.calls.count(call => call.result is some(:accepted(statistic)) and statistic.is_nan())
 }
 
 // How many of the evaluations so far were at least as extreme as the real result.
 pub spec fn extreme_evaluations(comparison: Comparison) -> Int {
-  evaluate.calls.count(call => call.result is some(statistic) and comparison.is_extreme(statistic))
+  evaluate.calls.count(
+    call => call.result is some(:accepted(statistic)) and comparison.is_extreme(statistic)
+  )
 }
 
-// True if the tally has the real assignment, and each evaluation since. A tally of :greater also
+// True if the counts have the real assignment, and each evaluation since. A tally of :greater also
 // has to count :less from its other end, since a two-sided test reads it both ways.
-spec fn is_up_to_date(tally: Tally, comparison: Comparison) -> Bool {
+spec fn is_up_to_date(counts: Counts, comparison: Comparison) -> Bool {
+  tally = counts.tally
   tally.tied >= 1
+    and counts.rejected == rejected_evaluations()
+    and counts.undecided == undecided_evaluations()
     and tally.failed == failed_evaluations()
     and tally.more_extreme + tally.tied == 1 + extreme_evaluations(comparison)
     and (comparison.tail != :greater
       or tally.less_extreme + tally.tied
         == 1 + extreme_evaluations(Comparison { ..comparison, tail: :less }))
     and tally.more_extreme + tally.tied + tally.less_extreme + tally.failed
-      == 1 + evaluate.calls.size
+      == 1 + evaluate.calls.size - counts.rejected
 }
 
 // Tallies every allowed assignment. The real one has been evaluated already, so it's skipped.
-pub fn tally_all(design: Design, comparison: Comparison, statistic: fn([Label]) -> F64) -> Tally {
+pub fn tally_all(
+  design: Design,
+  comparison: Comparison,
+  rule: fn([Label]) -> Answer,
+  statistic: fn([Label]) -> F64,
+) -> Counts {
   claim before evaluate(_, asked, _) { has_same_counts(asked, design.real) }
   claim before evaluate(_, asked, _) {
     asked != design.real and not evaluate(assignment: asked) called
@@ -53,12 +103,12 @@ pub fn tally_all(design: Design, comparison: Comparison, statistic: fn([Label]) 
   claim evaluate.calls.size == allowed_assignments(design.real).size - 1
   claim is_up_to_date(result, comparison)
 
-  var tally = Tally {}, assignment = design.real.first()
+  var counts = Counts {}, assignment = design.real.first()
   proof first_position(design.real, assignment)
   loop {
     invariant evaluate.calls.size + Int(comes_before(design.real, assignment))
       == position(design.real, assignment)
-    invariant is_up_to_date(tally, comparison)
+    invariant is_up_to_date(counts, comparison)
     invariant has_same_counts(assignment, design.real)
     invariant every other: Assignment {
       if has_same_counts(other, design.real) and other != design.real {
@@ -74,37 +124,42 @@ pub fn tally_all(design: Design, comparison: Comparison, statistic: fn([Label]) 
     }
 
     if assignment != design.real {
-      tally.record(comparison.judge(evaluate(design, assignment, statistic)))
+      counts.record(evaluate(design, assignment, rule, statistic), comparison)
     }
 
     spec visited = assignment
     has_more = assignment.advance()
     proof next_position(design.real, visited, assignment)
-    if not has_more { return tally }
+    if not has_more { return counts }
   }
 }
 
 // Tallies the real assignment, which has been evaluated already, and random ones. They're drawn
-// with replacement, so the real one may come up again.
+// with replacement, so the real one may come up again. A rejected draw isn't one of the samples.
 pub fn tally_sample(
   design: Design,
   comparison: Comparison,
   samples: Int,
+  draw_limit: Int,
   seed: u64,
+  rule: fn([Label]) -> Answer,
   statistic: fn([Label]) -> F64,
-) -> Tally {
-  require samples >= 0
+) -> Counts {
+  require 0 <= samples <= draw_limit
   claim before evaluate(_, asked, _) { has_same_counts(asked, design.real) }
-  claim is_up_to_date(result, comparison) and evaluate.calls.size == samples
+  claim is_up_to_date(result, comparison)
+  claim evaluate.calls.size <= draw_limit and evaluate.calls.size - result.rejected <= samples
+  claim evaluate.calls.size == draw_limit or evaluate.calls.size - result.rejected == samples
 
-  var tally = Tally {}, assignment = copy design.real, rng = random.new(seed)
-  for drawn in 0..samples {
-    invariant is_up_to_date(tally, comparison) and evaluate.calls.size == drawn
+  var counts = Counts {}, assignment = copy design.real, rng = random.new(seed), drawn = 0
+  while drawn < draw_limit and drawn - counts.rejected < samples {
+    invariant is_up_to_date(counts, comparison) and evaluate.calls.size == drawn
     invariant has_same_counts(assignment, design.real)
 
     assignment.shuffle(edit rng)
-    tally.record(comparison.judge(evaluate(design, assignment, statistic)))
+    drawn += 1
+    counts.record(evaluate(design, assignment, rule, statistic), comparison)
   }
 
-  tally
+  counts
 }

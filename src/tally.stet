@@ -76,7 +76,8 @@ pub proof fn doubling_keeps_order(inner: Bounds, outer: Bounds) {
   claim inner.doubled().high <= outer.doubled().high <= 1.0
 }
 
-// How the evaluations came out. Each call of the statistic is in exactly one of these counts.
+// How the evaluations came out. Each call of the statistic is in exactly one of these counts. An
+// assignment that an acceptance rule can't tell about is in `failed`.
 pub data Tally {
   more_extreme: Size = 0,
   // This includes the real assignment, which ties with itself.
@@ -101,7 +102,8 @@ pub fn Tally.extreme(self) -> Int {
   @more_extreme + @tied
 }
 
-// Returns how many times the statistic was called.
+// Returns how many times the statistic was called, plus how many times an acceptance rule couldn't
+// tell.
 export fn Tally.total(self) -> Int {
   claim result == [@more_extreme, @tied, @less_extreme, @failed].sum()
 
