@@ -236,3 +236,24 @@ test "a rule that rejects every draw stops at the limit, with a p-value of 1" {
   expect 0.0 < found.report.confidence_interval.low < 1e-28
   expect found.report.confidence_interval.high == 1.0
 }
+
+// The rule accepts 40 of the 252 assignments, so 20 draws leave every sample short and a few with
+// nothing, and 120 leave about half of them short.
+test "90% intervals cover the exact p-value in at least 90% of runs, even if they fall short" {
+  (tail, draw_limit) = (each(Tail.all), each(20, 120))
+  var calls = Calls {}
+
+  // The tolerance brings the exact p-value away from its floor.
+  plan = Plan { tail, samples: 20, confidence: 0.9, ties_within: 1.0 }
+  exact = test_ten_people(Plan { ..plan, exact_limit: 252 }, 20, edit calls).report.p_value.low
+
+  var covered = 0, short = 0
+  for seed in 0..u64(300) {
+    found = test_ten_people(Plan { ..plan, seed }, draw_limit, edit calls)
+    interval = found.report.confidence_interval
+    if interval.low <= exact <= interval.high { covered += 1 }
+    if found.fell_short { short += 1 }
+  }
+
+  expect covered >= 270 and short >= 100
+}

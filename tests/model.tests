@@ -2,7 +2,8 @@
 // keeps those that the spec allows. The model calls nothing of the library's.
 
 import random
-import /randtest { Plan, Report, run }
+import /randtest { ConstrainedReport, Plan, Report, run, run_constrained }
+import /src/acceptance { Answer, AnswerCounts, count_accepted }
 import /src/design { Design, Trial }
 import /src/tally { Bounds, Tail }
 
@@ -77,8 +78,12 @@ fn score(people: [Person], labels: [Int]) -> Int {
 }
 
 fn true_p_value(people: [Person], tail: Tail) -> F64 {
+  p_value_among(all_allowed(people), people, tail)
+}
+
+fn p_value_among(assignments: [List<Int>], people: [Person], tail: Tail) -> F64 {
   real = score(people, people.map(person => person.label))
-  scores = all_allowed(people).map(labels => score(people, labels))
+  scores = assignments.map(labels => score(people, labels))
   greater = scores.count(other => other >= real)
   less = scores.count(other => other <= real)
   extreme = match tail {
@@ -274,4 +279,160 @@ test "a sample favors no assignment" {
 
   // The standard deviation is under 20.
   for _, count in counts { expect 320 <= count <= 480 }
+}
+
+// An acceptance rule, as its answer for each allowed assignment.
+type Rule = Map<List<Int>, Answer>
+
+// Gives each assignment one of these answers at random, but accepts the real one.
+fn make_rule(people: [Person], seed: u64, answers: [Answer]) -> Rule {
+  var rng = random.stream(seed, 2), rule = Rule()
+  for labels in all_allowed(people) {
+    rule[labels] = rng.choice(answers) else panic("there are no answers")
+  }
+
+  rule[people.map(person => person.label)] = :accept
+  rule
+}
+
+fn given(answer: Answer, rule: Rule, assignments: [List<Int>]) -> List<List<Int>> {
+  assignments.filter(labels => rule[labels] == answer)
+}
+
+// A constrained test's report, and what its rule and its statistic were given.
+data Trace { found: ConstrainedReport, asked: List<List<Int>>, evaluated: List<List<Int>> }
+
+fn run_with_rule(people: [Person], plan: Plan, draw_limit: Int, rule: Rule) -> Trace {
+  var asked = List<List<Int>>(), evaluated = List<List<Int>>()
+  found = run_constrained(
+    design_of(people),
+    plan,
+    draw_limit,
+    labels => {
+      asked.push(copy labels)
+      rule.get(labels) else panic("the design doesn't allow that")
+    },
+    labels => {
+      evaluated.push(copy labels)
+      F64(score(people, labels))
+    },
+  )
+
+  Trace { found, asked, evaluated }
+}
+
+test "counting asks a rule about each assignment once, and adds up its answers" (seed: u64) {
+  people = make_people(seed)
+  allowed = all_allowed(people)
+  var rule = make_rule(people, seed, Answer.all), asked = List<List<Int>>()
+  rule[people.map(person => person.label)] = each(Answer.all)
+  counts = count_accepted(design_of(people), allowed.size, labels => {
+    asked.push(copy labels)
+    rule.get(labels) else panic("the design doesn't allow that")
+  })
+
+  expect asked.sorted() == allowed
+  expect counts == AnswerCounts {
+    accepted: given(:accept, rule, allowed).size,
+    rejected: given(:reject, rule, allowed).size,
+    undecided: given(:cannot_tell, rule, allowed).size,
+  }
+}
+
+test "an exact test asks the rule about each assignment, and evaluates the accepted" (seed: u64) {
+  people = make_people(seed)
+  allowed = all_allowed(people)
+  rule = make_rule(people, seed, Answer.all)
+  Trace { found, asked, evaluated } = run_with_rule(people, Plan { exact_limit: 1000 }, 0, rule)
+  expect asked[0] == people.map(person => person.label) and asked.sorted() == allowed
+  expect evaluated == given(:accept, rule, asked)
+  expect found.rejected == given(:reject, rule, allowed).size
+  expect found.undecided == given(:cannot_tell, rule, allowed).size
+  expect found.report.tally.failed == found.undecided
+  expect found.report.tally.total() == allowed.size - found.rejected
+}
+
+test "a constrained p-value is the model's, and is as rarely small as it should be" (
+  seed: u64,
+  tail: Tail,
+) {
+  people = make_people(seed)
+  rule = make_rule(people, seed, [:accept, :reject])
+  accepted = given(:accept, rule, all_allowed(people))
+  p_values = accepted.map(real => {
+    trial = List.filled_by(people.size, i => Person { ..people[i], label: real[i] })
+    p_value = run_with_rule(trial, Plan { tail, exact_limit: 1000 }, 0, rule).found.report.p_value
+    expect p_value.low == p_value_among(accepted, trial, tail) and p_value.high == p_value.low
+    p_value.low
+  })
+
+  for level in p_values {
+    expect F64(p_values.count(p => p <= level)) / F64(p_values.size) <= level
+  }
+}
+
+test "a constrained sample is a plain one's draws, less the rejected" (seed: u64, tail: Tail) {
+  people = make_people(seed)
+  rule = make_rule(people, seed, Answer.all)
+  plan = Plan { tail, samples: each(1, 12), seed }
+  draw_limit = plan.samples + each(0, 5, 100)
+
+  (_, plain) = run_with_failures(people, Plan { ..plan, samples: draw_limit })
+  var expected = List<List<Int>>(), kept = List<List<Int>>()
+  for labels in plain {
+    expected.push(labels)
+    if rule[labels] != :reject { kept.push(labels) }
+    if kept.size == 1 + plan.samples { break }
+  }
+
+  Trace { found, asked, evaluated } = run_with_rule(people, plan, draw_limit, rule)
+  expect asked == expected and evaluated == given(:accept, rule, expected)
+  expect found.rejected == expected.size - kept.size
+  expect found.undecided == given(:cannot_tell, rule, expected).size
+  expect found.fell_short == (kept.size < 1 + plan.samples)
+  if kept.size == 1 {
+    expect found.report.p_value.low == 1.0 and found.report.confidence_interval.high == 1.0
+    return
+  }
+
+  // The report is that of a plain test, of just as many samples, that got the same answers.
+  var answers = kept.reversed()
+    .map(labels => if rule[labels] == :accept { F64(score(people, labels)) } else { F64.nan() })
+
+  expect found.report == run(design_of(people), Plan { ..plan, samples: kept.size - 1 }, _ => {
+    answers.pop() else panic("there were too many calls")
+  })
+}
+
+test "the bounds hold what they would have been, however the undecided were decided" (
+  seed: u64,
+  tail: Tail,
+) {
+  people = make_people(seed)
+  rule = make_rule(people, seed, Answer.all)
+  var decided = make_rule(people, seed +% 1, [:accept, :reject])
+  for labels, answer in rule {
+    if answer != :cannot_tell { decided[labels] = answer }
+  }
+
+  plan = Plan { tail, exact_limit: each(0, 1000), samples: 20, seed }
+  draw_limit = each(20, 30, 1000)
+  report = run_with_rule(people, plan, draw_limit, rule).found.report
+  whole = run_with_rule(people, plan, draw_limit, decided).found.report
+  expect contains(report.p_value, whole.p_value)
+  expect contains(report.confidence_interval, whole.confidence_interval)
+}
+
+// The seeds are fixed, since a fair sampler would fail for a few.
+test "a constrained sample favors no accepted assignment" {
+  seed = u64(each(0..30))
+  people = make_people(seed)
+  rule = make_rule(people, seed, [:accept, :reject])
+  accepted = given(:accept, rule, all_allowed(people))
+  trace = run_with_rule(people, Plan { samples: 400 * accepted.size, seed }, 1_000_000, rule)
+
+  // The standard deviation is under 20.
+  for labels in accepted {
+    expect 320 <= trace.evaluated[1..].count(seen => seen == labels) <= 480
+  }
 }
