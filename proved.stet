@@ -1,16 +1,18 @@
-// What the caller's statistic sees, and what becomes of its answers. Nothing here is built.
+// What the caller's statistic and rule see, and what becomes of their answers. None of it is built.
 //
 // A function can't make claims about the calls of its own callback, so `run` makes its claims about
-// `evaluate`. Here a port stands in for the statistic. It may give any answer at any time, and
+// `evaluate`. Here a port stands in for both callbacks. It may give any answer at any time, and
 // these claims see each of its calls, even one that doesn't go through `evaluate`.
 
-import ./randtest { Plan, Report, run }
+import ./randtest { ConstrainedReport, Plan, Report, run, run_constrained }
+import ./src/acceptance { Answer, AnswerCounts, ask, count_accepted }
 import ./src/assignment { Assignment, Label, has_same_counts }
 import ./src/design { Design, Trial }
 import ./src/evaluation { Outcome, evaluate }
 
 pub port Caller {
   statistic(labels: [Label]) -> F64
+  rule(labels: [Label]) -> Answer
 }
 
 // An evaluation is one call, with that assignment's labels, and its answer is used unchanged.
@@ -55,6 +57,66 @@ pub fn test_trial(trial: Trial, plan: Plan) -> Report {
   claim if succeeds { Caller.statistic.calls.first()?.result == result.observed }
 
   run(Design.new(trial), plan, labels => Caller.statistic(labels))
+}
+
+// With a rule, an evaluation asks it once, and calls the statistic just if it accepts those labels.
+pub fn evaluate_with_rule(design: Design, assignment: Assignment) -> Outcome {
+  claim Caller.rule.calls.size == 1
+  claim before Caller.rule(labels) { design.has_labels(assignment, labels) }
+  claim before Caller.statistic(labels) { last Caller.rule(labels) returned :accept }
+  claim Caller.statistic.calls.size <= 1
+  claim match result {
+    :rejected => Caller.rule returned :reject and Caller.statistic never called
+    :undecided => Caller.rule returned :cannot_tell and Caller.statistic never called
+    :accepted(statistic) => last Caller.statistic returned answer and identical(answer, statistic)
+  }
+
+  evaluate(design, assignment, labels => Caller.rule(labels), labels => Caller.statistic(labels))
+}
+
+pub fn test_with_rule(design: Design, plan: Plan, draw_limit: Int) -> ConstrainedReport {
+  // Neither is called outside an evaluation.
+  claim Caller.rule.calls.size == evaluate.calls.size
+  claim Caller.statistic.calls.size
+    == evaluate.calls.count(call => call.result is some(:accepted(_)))
+
+  // The rule only gets the labels of an assignment that keeps each block's group counts, and the
+  // statistic only gets those that the rule has just accepted.
+  claim before Caller.rule(labels) { keeps_design(design, labels) }
+  claim before Caller.statistic(labels) { last Caller.rule(labels) returned :accept }
+
+  // The rule is asked about the real assignment first.
+  claim before Caller.rule(labels) { Caller.rule called or design.has_labels(design.real, labels) }
+
+  run_constrained(
+    design,
+    plan,
+    draw_limit,
+    labels => Caller.rule(labels),
+    labels => Caller.statistic(labels),
+  )
+}
+
+// Counting asks about an assignment in one call, with its labels, and uses the answer unchanged.
+pub fn ask_for_caller(design: Design, assignment: Assignment) -> Answer {
+  claim Caller.rule.calls.size == 1
+  claim before Caller.rule(labels) { design.has_labels(assignment, labels) }
+  claim last Caller.rule returned answer and answer == result
+
+  ask(design, assignment, labels => Caller.rule(labels))
+}
+
+pub fn count_for_caller(design: Design, limit: Int) -> AnswerCounts {
+  claim Caller.rule.calls.size == ask.calls.size
+  claim before Caller.rule(labels) { keeps_design(design, labels) }
+
+  count_accepted(design, limit, labels => Caller.rule(labels))
+}
+
+spec fn keeps_design(design: Design, labels: [Label]) -> Bool {
+  any allowed: Assignment {
+    has_same_counts(allowed, design.real) and design.has_labels(allowed, labels)
+  }
 }
 
 spec fn keeps_together(clusters: [Int], labels: [Label]) -> Bool {

@@ -5,7 +5,8 @@ import ./src/assignment { Assignment, Label, has_same_counts }
 import ./src/binomial
 import ./src/design { Design }
 import ./src/evaluation {
-  evaluate, extreme_evaluations, failed_evaluations, tally_all, tally_sample,
+  evaluate, extreme_evaluations, failed_evaluations, rejected_evaluations, tally_all, tally_sample,
+  undecided_evaluations,
 }
 import ./src/listing { allowed_assignments }
 import ./src/tally {
@@ -102,6 +103,11 @@ export fn TestProblem.message(self) -> Text {
 // them until it returns. It returns NaN if it fails. The first call is for the real assignment.
 export fn run(design: Design, plan: Plan, statistic: fn([Label]) -> F64) -> Report
     fails TestProblem {
+  // With no rule, every evaluation gets as far as the statistic.
+  claim evaluate never returned :rejected
+  claim evaluate never returned :undecided
+  claim if succeeds { rejected_evaluations() == 0 }
+
   // Every assignment keeps each block's group counts.
   claim before evaluate(used, asked, _) {
     identical(used, design) and has_same_counts(asked, design.real)
@@ -220,6 +226,125 @@ export fn run_constrained(
   rule: fn([Label]) -> Answer,
   statistic: fn([Label]) -> F64,
 ) -> ConstrainedReport fails TestProblem {
+  // Every assignment keeps each block's group counts, and the real one comes first.
+  claim before evaluate(used, asked, _) {
+    identical(used, design) and has_same_counts(asked, design.real)
+  }
+
+  claim before evaluate(_, asked, _) { evaluate called or asked == design.real }
+
+  // An exact test asks about every such assignment, and none twice. It can't fall short.
+  spec is_exact = allowed_assignments(design.real).size <= plan.exact_limit
+  claim if succeeds { (result.report.method == :exact) == is_exact }
+  claim if succeeds and is_exact {
+    every allowed: Assignment {
+      if has_same_counts(allowed, design.real) { evaluate(assignment: allowed) called }
+    }
+  }
+
+  claim before evaluate(_, asked, _) {
+    if is_exact { not evaluate(assignment: asked) called }
+  }
+
+  claim if succeeds and is_exact {
+    design.count() == evaluate.calls.size and not result.fell_short
+  }
+
+  // A sampled test has as many samples as the plan asks for, or else it used all its draws and says
+  // that it fell short. The real assignment isn't a draw, and a rejected draw isn't a sample.
+  claim if succeeds and not is_exact {
+    draws = evaluate.calls.size - 1
+    samples = draws - rejected_evaluations()
+    draws <= draw_limit
+      and (if result.fell_short {
+        samples < plan.samples and draws == draw_limit
+      } else {
+        samples == plan.samples
+      })
+  }
+
+  // It never draws past the limit, or once it has its samples.
+  claim before evaluate(_, _, _) {
+    if not is_exact {
+      evaluate.calls.size <= draw_limit
+        and evaluate.calls.size - rejected_evaluations() <= plan.samples
+    }
+  }
+
+  // Each evaluation is either rejected or in the tally, where the undecided ones have failed.
+  claim if succeeds {
+    result.rejected == rejected_evaluations()
+      and result.undecided == undecided_evaluations()
+      and result.report.tally.failed == failed_evaluations()
+      and result.report.tally.total() == evaluate.calls.size - rejected_evaluations()
+  }
+
+  // This tells `run`'s proof that a rule which never rejects leaves nothing out.
+  claim if succeeds { result.rejected == 0 or evaluate returned :rejected }
+
+  // The others are compared with the statistic of the real assignment, which the rule accepted.
+  claim if succeeds {
+    any evaluate(_, asked, _) returned answer {
+      asked == design.real and answer == :accepted(result.report.observed)
+    }
+  }
+
+  // The tolerance and the tail are as they are with no rule.
+  claim if succeeds {
+    size = result.report.observed.abs()
+    by_default = if not size.is_finite() { 0.0 } else if size > 1.0 { 1e-10 * size } else { 1e-10 }
+    result.report.tie_tolerance
+      == (if plan.ties_within == 0.0 { by_default } else { plan.ties_within })
+  }
+
+  claim if succeeds { 0.0 <= result.report.tie_tolerance < F64.infinity() }
+  claim if succeeds {
+    greater = extreme_evaluations(comparison_for(:greater, result.report))
+    less = extreme_evaluations(comparison_for(:less, result.report))
+    smaller: Tail = if less < greater { :less } else { :greater }
+    result.report.tail == (if plan.tail == :two_sided { smaller } else { plan.tail })
+  }
+
+  // The p-value is that tail's share of the evaluations that weren't rejected. Failures raise the
+  // top, whether they're the rule's or the statistic's.
+  claim if succeeds {
+    report = result.report
+    extreme = extreme_evaluations(comparison_for(report.tail, report))
+    kept = evaluate.calls.size - rejected_evaluations()
+    report.tally.more_extreme + report.tally.tied == extreme
+      and report.p_value.low == plan.reported(F64(extreme) / F64(kept))
+      and report.p_value.high == plan.reported(F64(extreme + failed_evaluations()) / F64(kept))
+  }
+
+  // Neither it nor the interval is ever zero. The interval contains it, and equals it in an exact
+  // test.
+  claim if succeeds {
+    (p_value, interval) = (result.report.p_value, result.report.confidence_interval)
+    0.0 < interval.low <= p_value.low <= p_value.high <= interval.high <= 1.0
+  }
+
+  claim if succeeds and is_exact { result.report.confidence_interval == result.report.p_value }
+
+  // A sample's interval is that of the samples that it has, with the whole design's floor.
+  claim if succeeds and not is_exact {
+    tally = result.report.tally
+    (hits, samples) = (tally.extreme() - 1, tally.total() - 1)
+    risk = (1.0 - plan.confidence) / 2.0
+    low = max(binomial.lower_limit(hits, samples, risk), design.smallest_p_value())
+    high = binomial.upper_limit(hits + tally.failed, samples, risk)
+    result.report.confidence_interval.low == plan.reported(min(low, tally.share().low))
+      and result.report.confidence_interval.high == plan.reported(max(high, tally.share().high))
+  }
+
+  // A usable plan gets a report, unless the real assignment is rejected or its evaluation fails.
+  // Any other is refused before the rule or the statistic is called.
+  spec is_usable = plan.is_valid() and (is_exact or plan.samples > 0) and draw_limit >= plan.samples
+  claim if is_usable {
+    succeeds or (evaluate.calls.size == 1 and rejected_evaluations() + failed_evaluations() == 1)
+  }
+
+  claim if not is_usable { fails and evaluate never called }
+
   plan.validate()
   method = plan.method_for(design.count()) else fail :too_many_assignments
   if draw_limit < plan.samples { fail :draw_limit_too_low }
@@ -232,12 +357,7 @@ export fn run_constrained(
 
   if observed.is_nan() { fail :real_evaluation_failed }
 
-  tie_tolerance = if plan.ties_within > 0.0 {
-    plan.ties_within
-  } else {
-    default_tie_tolerance(observed)
-  }
-
+  tie_tolerance = plan.tie_tolerance(observed)
   is_two_sided = plan.tail == :two_sided
   compared_tail: SingleTail = if is_two_sided { :greater } else { plan.tail }
   comparison = Comparison { tail: compared_tail, observed, tie_tolerance }
@@ -256,22 +376,8 @@ export fn run_constrained(
   prove tally.tied >= 1 and tally.failed == failed_evaluations()
   prove tally.total() == evaluate.calls.size - counts.rejected
   prove tally.extreme() == extreme_evaluations(Comparison { tail, observed, tie_tolerance })
-  prove if method == :sampled { 0 <= tally.extreme() - 1 <= plan.samples - tally.failed }
 
-  var p_value = tally.share()
-  var confidence_interval = match method {
-    :exact => p_value
-    :sampled => sampling_interval(tally, plan.confidence, design.smallest_p_value())
-  }
-
-  prove 0.0 < confidence_interval.low <= p_value.low <= p_value.high
-  prove p_value.high <= confidence_interval.high <= 1.0
-  if is_two_sided {
-    proof doubling_keeps_order(p_value, confidence_interval)
-    p_value = p_value.doubled()
-    confidence_interval = confidence_interval.doubled()
-  }
-
+  (p_value, confidence_interval) = plan.bounds_for(tally, method, design.smallest_p_value())
   ConstrainedReport {
     report: Report { method, observed, tie_tolerance, tail, tally, p_value, confidence_interval },
     rejected: counts.rejected,
@@ -309,6 +415,28 @@ fn Plan.validate(self) fails TestProblem {
 fn Plan.method_for(self, assignment_count: Int?) -> Method? {
   if assignment_count is some(count) and count <= @exact_limit { return :exact }
   if @samples > 0 { :sampled } else { none }
+}
+
+fn Plan.tie_tolerance(self, observed: F64) -> F64 {
+  claim if @is_valid() { 0.0 <= result < F64.infinity() }
+
+  if @ties_within > 0.0 { @ties_within } else { default_tie_tolerance(observed) }
+}
+
+// Returns the p-value and the confidence interval that the plan's test reports for a tail's tally.
+fn Plan.bounds_for(self, tally: Tally, method: Method, floor: F64) -> (Bounds, Bounds) {
+  require tally.tied >= 1, floor > 0.0
+  claim 0.0 < result.1.low <= result.0.low <= result.0.high <= result.1.high <= 1.0
+
+  p_value = tally.share()
+  confidence_interval = match method {
+    :exact => p_value
+    :sampled => sampling_interval(tally, @confidence, floor)
+  }
+
+  if @tail != :two_sided { return (p_value, confidence_interval) }
+  proof doubling_keeps_order(p_value, confidence_interval)
+  (p_value.doubled(), confidence_interval.doubled())
 }
 
 // Returns a confidence interval for the exact p-value, which is known to be at least `floor`. Each

@@ -1,7 +1,10 @@
 // A constrained trial's acceptance rule, which says what assignments it could have been drawn from.
 
-import ./assignment { Assignment, Label }
+import ./assignment {
+  Assignment, Label, comes_before, has_same_counts, is_not_before_itself, same_counts_carry_over,
+}
 import ./design { Design }
+import ./listing { allowed_assignments, first_position, next_position, position }
 
 // What an acceptance rule says of an assignment. Reject is 0 and accept is 1, so a rule in C can
 // return a condition.
@@ -27,21 +30,68 @@ export fn CountProblem.message(self) -> Text {
 // until it returns. It needn't accept the real assignment.
 export fn count_accepted(design: Design, limit: Int, rule: fn([Label]) -> Answer) -> AnswerCounts
     fails CountProblem {
+  // It's refused just when the design is over the limit, and then the rule isn't asked.
+  claim succeeds == (allowed_assignments(design.real).size <= limit)
+  claim if fails { ask never called }
+
+  // It asks about every assignment that keeps each block's group counts, and about none twice.
+  claim before ask(used, asked, _) {
+    identical(used, design) and has_same_counts(asked, design.real)
+  }
+
+  claim before ask(_, asked, _) { not ask(assignment: asked) called }
+  claim if succeeds {
+    every allowed: Assignment {
+      if has_same_counts(allowed, design.real) { ask(assignment: allowed) called }
+    }
+  }
+
+  // Each answer is in its own count, and together they're as many as the library counts.
+  claim if succeeds { result.has_every_answer() }
+  claim if succeeds { design.count() == ask.calls.size }
+
   if not (design.count() is some(count) and count <= limit) { fail :too_many_assignments }
 
   var counts = AnswerCounts {}, assignment = design.real.first()
+  proof first_position(design.real, assignment)
   loop {
+    invariant counts.has_every_answer() and ask.calls.size == position(design.real, assignment)
+    invariant has_same_counts(assignment, design.real)
+    invariant every other: Assignment {
+      if has_same_counts(other, design.real) {
+        (ask(assignment: other) called) == comes_before(other, assignment)
+      }
+    }
+
+    proof is_not_before_itself(assignment)
+    prove every other: Assignment {
+      if has_same_counts(other, design.real) { has_same_counts(other, assignment) }
+    } by {
+      same_counts_carry_over(other, design.real, assignment)
+    }
+
     match ask(design, assignment, rule) {
       :accept => counts.accepted += 1
       :reject => counts.rejected += 1
       :cannot_tell => counts.undecided += 1
     }
 
-    if not assignment.advance() { return counts }
+    spec visited = assignment
+    has_more = assignment.advance()
+    proof next_position(design.real, visited, assignment)
+    if not has_more { return counts }
   }
 }
 
+// True if these are the counts of the rule's answers so far.
+spec fn AnswerCounts.has_every_answer(self) -> Bool {
+  @accepted == ask.calls.count(call => call.result is some(:accept))
+    and @rejected == ask.calls.count(call => call.result is some(:reject))
+    and @undecided == ask.calls.count(call => call.result is some(:cannot_tell))
+    and @accepted + @rejected + @undecided == ask.calls.size
+}
+
 // The only place where counting calls the rule, so that claims can name those calls.
-fn ask(design: Design, assignment: Assignment, rule: fn([Label]) -> Answer) -> Answer {
+pub fn ask(design: Design, assignment: Assignment, rule: fn([Label]) -> Answer) -> Answer {
   rule(design.labels(assignment))
 }

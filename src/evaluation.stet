@@ -6,11 +6,20 @@ import ./assignment {
   Assignment, Label, comes_before, has_same_counts, is_not_before_itself, same_counts_carry_over,
 }
 import ./design { Design }
-import ./listing { allowed_assignments, first_position, next_position, position }
+import ./listing { allowed_assignments, first_position, next_position, position, room_for_both }
 import ./tally { Comparison, Tally }
 
 // What came of an evaluation. Only an accepted assignment has a statistic.
 pub type Outcome = rejected | undecided | accepted(F64)
+
+spec fn Outcome.has_failed(self) -> Bool {
+  self is :undecided or (self is :accepted(statistic) and statistic.is_nan())
+}
+
+spec fn Outcome.is_extreme(self, comparison: Comparison) -> Bool {
+  opaque
+  self is :accepted(statistic) and comparison.is_extreme(statistic)
+}
 
 // The only place where a test calls the caller's rule or statistic. Its claims are in proved.stet,
 // where they can name those calls.
@@ -33,6 +42,28 @@ pub fn evaluate(
 pub data Counts { tally: Tally = Tally {}, rejected: Size = 0, undecided: Size = 0 }
 
 fn Counts.record(edit self, outcome: Outcome, comparison: Comparison) {
+  // These spare the proofs of the loops from comparing floats.
+  claim @rejected == old @rejected + Int(outcome is :rejected)
+  claim @undecided == old @undecided + Int(outcome is :undecided)
+  claim @tally.tied >= (old @tally).tied
+  claim @tally.failed == (old @tally).failed + Int(outcome.has_failed())
+  claim @tally.more_extreme + @tally.tied
+    == (old @tally).more_extreme + (old @tally).tied + Int(outcome.is_extreme(comparison))
+  claim if comparison.tail == :greater {
+    @tally.less_extreme + @tally.tied
+      == (old @tally).less_extreme
+        + (old @tally).tied
+        + Int(outcome.is_extreme(Comparison { ..comparison, tail: :less }))
+  }
+
+  claim @tally.more_extreme + @tally.tied + @tally.less_extreme + @tally.failed + @rejected
+    == 1
+      + (old @tally).more_extreme
+      + (old @tally).tied
+      + (old @tally).less_extreme
+      + (old @tally).failed
+      + old @rejected
+
   match outcome {
     :rejected => @rejected += 1
     :undecided => {
@@ -55,15 +86,12 @@ pub spec fn undecided_evaluations() -> Int {
 
 // How many of the evaluations so far have failed, in the rule or in the statistic.
 pub spec fn failed_evaluations() -> Int {
-  undecided_evaluations()
-    + evaluate.calls.count(call => call.result is some(:accepted(statistic)) and statistic.is_nan())
+  evaluate.calls.count(call => call.result is some(outcome) and outcome.has_failed())
 }
 
 // How many of the evaluations so far were at least as extreme as the real result.
 pub spec fn extreme_evaluations(comparison: Comparison) -> Int {
-  evaluate.calls.count(
-    call => call.result is some(:accepted(statistic)) and comparison.is_extreme(statistic)
-  )
+  evaluate.calls.count(call => call.result is some(outcome) and outcome.is_extreme(comparison))
 }
 
 // True if the counts have the real assignment, and each evaluation since. A tally of :greater also
@@ -72,6 +100,7 @@ spec fn is_up_to_date(counts: Counts, comparison: Comparison) -> Bool {
   tally = counts.tally
   tally.tied >= 1
     and counts.rejected == rejected_evaluations()
+    and (counts.rejected == 0 or evaluate returned :rejected)
     and counts.undecided == undecided_evaluations()
     and tally.failed == failed_evaluations()
     and tally.more_extreme + tally.tied == 1 + extreme_evaluations(comparison)
@@ -124,6 +153,7 @@ pub fn tally_all(
     }
 
     if assignment != design.real {
+      proof room_for_both(design.real, assignment)
       counts.record(evaluate(design, assignment, rule, statistic), comparison)
     }
 
@@ -147,6 +177,10 @@ pub fn tally_sample(
 ) -> Counts {
   require 0 <= samples <= draw_limit
   claim before evaluate(_, asked, _) { has_same_counts(asked, design.real) }
+  claim before evaluate(_, _, _) {
+    evaluate.calls.size < draw_limit and evaluate.calls.size - rejected_evaluations() < samples
+  }
+
   claim is_up_to_date(result, comparison)
   claim evaluate.calls.size <= draw_limit and evaluate.calls.size - result.rejected <= samples
   claim evaluate.calls.size == draw_limit or evaluate.calls.size - result.rejected == samples

@@ -118,6 +118,17 @@ pub fn Tally.share(self) -> Bounds {
   Bounds { low: F64(@extreme()) / total, high: F64(@extreme() + @failed) / total }
 }
 
+// The share's bounds cover whatever the failures might have been: extreme, not extreme, or rejected
+// by a rule that had been able to tell. This compares exact fractions, by cross-multiplying.
+pub proof fn share_covers_failures(tally: Tally, extreme: Size, not_extreme: Size) {
+  require extreme + not_extreme <= tally.failed
+
+  spec hits = tally.extreme() + extreme
+  spec all = tally.total() - tally.failed + extreme + not_extreme
+  claim tally.extreme() * all <= hits * tally.total()
+  claim hits * tally.total() <= (tally.extreme() + tally.failed) * all
+}
+
 // Takes the tally of :greater, and returns the smaller of that tail and :less, with its tally. They
 // have the same ties and failures, and what's more extreme in one is less extreme in the other.
 pub fn smaller_tail(greater: Tally) -> (SingleTail, Tally) {
