@@ -43,7 +43,7 @@ int main(void) {
   printf("p = %.4f\n", report.ok.p_value.high);  // p = 0.0556, which is 2 of 36
 }
 ```
-**The design.** Give a column of labels, for any number of arms, and any of `strata`, `blocks` and `clusters`. Labels move only within a block of a stratum, a whole cluster at a time. All such assignments are taken to be equally likely, so this doesn't suit minimization, a biased coin or constrained randomization.
+**The design.** Give a column of labels, for any number of arms, and any of `strata`, `blocks` and `clusters`. Labels move only within a block of a stratum, a whole cluster at a time. All such assignments are taken to be equally likely, so this doesn't suit minimization or a biased coin. For constrained randomization, [give an acceptance rule](#a-constrained-trial).
 
 Name each of those three that the trial used, as well as giving it with its size: `.uses_clusters = true, .clusters = {clusters, 8}`. A trial is refused if it names a column that's empty, or gives one that it doesn't name. A column that's neither named nor given can't be noticed, and the test runs as if the trial had none. C makes a missing size 0, so `.clusters = {clusters}` counts as not given.
 
@@ -76,8 +76,76 @@ In a two-sided test, each end of `p_value` and of `confidence_interval` is twice
 
 Threads can share a design. One that makes a design or prints its count needs a little over 1 MiB of stack. The library spends about 0.1 µs on each assignment of 30 participants, 2 µs for a thousand, and 12 ms for a million.
 
+## A constrained trial
+If the real assignment was drawn only from those that passed a rule, such as balancing the baseline data, give the test that rule. Here ten practices were split so that the treated baselines add up to 27 or 28. The rule takes p from 0.18 to 0.05.
+```c
+#include <inttypes.h>
+#include <stdio.h>
+#include "randtest.h"
+
+static int64_t treated_total(const int64_t *values, randtest_IntSlice labels) {
+  int64_t total = 0;
+  for (size_t i = 0; i < labels.size; i++) total += labels.data[i] * values[i];
+  return total;
+}
+
+// The rule that the randomization used. It's given the baselines, and never the outcomes.
+static randtest_Answer is_balanced(void *baselines, randtest_IntSlice labels) {
+  int64_t total = treated_total(baselines, labels);
+  return total == 27 || total == 28 ? randtest_Answer_accept : randtest_Answer_reject;
+}
+
+// Each arm has five practices, so this ranks assignments as the difference in means does.
+static double treated_outcome(void *outcomes, randtest_IntSlice labels) {
+  return (double)treated_total(outcomes, labels);
+}
+
+int main(void) {
+  int64_t baselines[] = {1, 2, 3, 4, 5, 6, 7, 8, 9, 10};
+  int64_t labels[] = {1, 0, 0, 1, 1, 0, 0, 1, 0, 1};
+  randtest_Trial trial = {.labels = {labels, 10}};
+  randtest_DesignOrDesignProblem design = randtest_Design_new(&trial);
+  if (design.kind != randtest_DesignOrDesignProblem_ok) return 1;
+
+  // Before there are outcomes: does the rule leave enough assignments to reach significance?
+  randtest_AnswerCountsOrCountProblem counts =
+      randtest_count_accepted(&design.ok, 1000000, is_balanced, baselines);
+  if (counts.kind == randtest_AnswerCountsOrCountProblem_ok) {
+    printf("%" PRId64 " accepted, %" PRId64 " rejected, %" PRId64 " undecided\n",
+           counts.ok.accepted, counts.ok.rejected, counts.ok.undecided);  // 40, 212 and 0
+  }
+
+  // Afterward: test the result against just those assignments.
+  int64_t outcomes[] = {4, 2, 3, 7, 8, 6, 7, 11, 9, 13};
+  randtest_Plan plan = {.exact_limit = 1000000, .samples = 9999, .seed = 1, .confidence = 0.99};
+  int64_t draw_limit = 1000000;
+  randtest_ConstrainedReportOrTestProblem result = randtest_run_constrained(
+      &design.ok, &plan, draw_limit, is_balanced, baselines, treated_outcome, outcomes);
+  randtest_drop_Design(&design.ok);
+  if (result.kind != randtest_ConstrainedReportOrTestProblem_ok) return 1;
+
+  if (result.ok.fell_short) puts("The draws ran out, so there are fewer samples than planned.");
+  printf("p = %.4f\n", result.ok.report.p_value.high);  // p = 0.0500, which is 2 of 40
+}
+```
+**The rule** gets the same labels as the statistic, one for each participant, and only for assignments that the design allows. It's asked about the real assignment first, and the test is refused unless it accepts that.
+
+| `randtest_Answer_…` | What becomes of the assignment |
+|-|-|
+| `accept` | It goes to the statistic. |
+| `reject` | It's counted in `rejected`, and left out of the tally and the p-value. |
+| `cannot_tell` | It's counted in `undecided`, and is one of the tally's `failed`, so it widens the bounds. |
+
+**The library can't check** that the rule is the one that was really used, that it reads no outcomes, or that it always answers alike for the same labels. If any of those is false, the p-value can be wrong, with no warning. A rule such as "the best-balanced tenth" needs the score and the cutoff that the randomization used. Minimization and biased coins are still unsupported, since they make some assignments likelier than others, which a rule can't say.
+
+**Counting** needs no outcomes, and the rule needn't accept the labels that the design was made from. A design with more assignments than the limit is refused. With 40 accepted, an exact p-value can't be under 1/40, or 2/40 if it's two-sided, so this trial could only just reach 0.05. Ties and undecided assignments raise that.
+
+**An exact test** asks the rule about every assignment, so `exact_limit` applies to the design's whole count, which here is 252.
+
+**A sampled test** makes the draws that its seed gives with no rule, until `samples` of them haven't been rejected, or it has made `draw_limit` draws. That limit can't be less than `samples`, even for an exact test. If a rule accepts a tenth of the assignments, expect about ten draws for each sample, and allow more. If the draws run out, `fell_short` is true, and the p-value and the interval are those of the samples that there are. With none, p is 1.
+
 ## What's proved
-These hold for every call that returns, whatever your statistic answers.
+These hold for every call that returns, whatever your statistic answers. The first list is for a test with no rule.
 - **The design** has just the trial's clusters, blocks and strata, with their real labels. A trial is never tested without a column that it names. It's refused just when it's empty, a column is named but empty or given but not named, a column has the wrong size, or a cluster has more than one label, block or stratum.
 - **The count** is the number of assignments that keep each block's group counts, where a cluster counts as one. That goes for its text too, at any size.
 - **Your statistic** is called once for each evaluation and at no other time, and its answer is used unchanged. It gets the real labels first. After that it only gets the labels of an assignment that keeps those counts, with the same label for all the members of a cluster.
@@ -87,16 +155,27 @@ These hold for every call that returns, whatever your statistic answers.
 - **The p-value** is the share of the evaluations that were at least as extreme as the real result in that tail, with ties counted, and the tally has just that many as `more_extreme` or `tied`. The tolerance is your plan's, or else the default above, which is 0 for an infinite result. Failed evaluations are all reported, stay in the denominator, and count toward `p_value.high`. A two-sided test doubles each end, up to 1. Both ends are more than 0 and at most 1.
 - **The confidence interval** is above 0 and at most 1, contains `p_value`, and equals it in an exact test. For a sample, the interval of the report's tail starts where it would if no failed evaluation had been extreme in that tail, and ends where it would if they all had. A two-sided test doubles each end, up to 1. The limits are worked out from the sample's counts and your plan's confidence, but that they're the right numbers is only tested.
 
+With a rule, whatever it answers:
+- **Your rule** only gets the labels of an assignment that keeps the design, and gets the real ones first. An exact test, which is run just when the whole count is within `exact_limit`, asks it about every such assignment once.
+- **Your statistic** is called once each time the rule accepts, with those same labels, and at no other time.
+- **A plan** is refused, before either is called, just when it would be with no rule or the draw limit is below `samples`. Any other gets a report, unless the rule doesn't accept the real assignment or the statistic fails on it.
+- **A sample** makes no draw past the limit, or once it has its samples, which are the draws that weren't rejected. It says that it fell short just when it has fewer than you asked for, and then it has used every draw. An exact test never falls short.
+- **The report** has the true numbers of rejected and undecided answers. Its tail, tolerance, p-value and interval are as above, with the rejected left out and the undecided counted as failed. So the p-value is never zero, and the interval is worked out from the samples that there are.
+- **The p-value's bounds,** as fractions before they're rounded or doubled, contain the share that the report's tail would have had, whichever of the failed and undecided were really extreme, not extreme or rejected.
+- **Counting** is refused, before the rule is asked, just when the design is over the limit. Otherwise it asks about every allowed assignment once, and gives the true number of each answer.
+
 The proofs stop at the C interface, and rely on the claims of Stet's own libraries for big integers and shuffling. They don't show that a call ends, or that it never panics.
 
 ## What's only tested
 - That sampling is fair: it favors no assignment, each draw is independent of those before it, blocks are independent of each other, and one draw mixes a block of up to a million. These are statistical tests, so a small enough bias would pass. Also that a seed repeats its draws.
 - The Clopper-Pearson limits, against 60-digit references, and that they rise with the number of hits. So it's only tested that an interval covers the exact answer as often as it says, even when a two-sided sample picks the wrong tail, and that one with failures contains whatever it would have been without them.
 - That a two-sided test calls your statistic on the same assignments as a one-sided one, and that with no effect, an exact p-value is small no more often than it should be.
+- That a sample with a rule makes the same draws as one without, favors no accepted assignment, and has an interval that covers the exact answer even if it fell short. Also that a two-sided p-value's bounds, and a sample's interval, contain what they would have been if the rule had decided everything.
+- That memory doesn't grow with the number of assignments or draws.
 - How the floor of an interval is rounded for a design with 2^63 assignments or more.
 - How the tally divides the extreme results into `more_extreme` and `tied`, and which reason a refusal gives.
 - The C interface, and sharing a design between threads.
 
-Some indexes, overflow, the tags in what C passes, and that the count's factors cancel to a whole number are checked at run time. A bad tag, such as an unknown `tail`, or a lack of memory aborts the process, unless the call is inside `randtest_TRY`.
+Some indexes, overflow, the tags in what C passes, and that the count's factors cancel to a whole number are checked at run time. A bad tag, such as an unknown `tail` or a rule's answer that's none of the three, or a lack of memory aborts the process, unless the call is inside `randtest_TRY`.
 
 [NOTES.md](NOTES.md) has the finer rules.

@@ -12,13 +12,19 @@ if grep -E '^ +randtest_[A-Za-z0-9]+OrNone ' dist/c/randtest.h; then
 fi
 
 compile() {
-  cc -O2 -Wall -Wextra -Werror -iquote dist/c "hosts/c/$1.c" \
+  cc -O2 -Wall -Wextra -Werror -iquote dist/c "$2/$1.c" \
     dist/c/randtest_rt.c dist/c/librandtest.a -pthread -lm -o "dist/$1"
 }
 
-compile tests
+compile tests hosts/c
 dist/tests
 
-compile example
+compile example hosts/c
 dist/example > dist/example.out
 diff hosts/c/example.expected dist/example.out
+
+# This caller is the one that README.md shows.
+sed -n '/^## A constrained trial/,/^```$/p' README.md | sed '1,/^```c$/d; $d' > dist/constrained.c
+compile constrained dist
+dist/constrained > dist/constrained.out
+diff hosts/c/constrained.expected dist/constrained.out
