@@ -137,16 +137,6 @@ pub proof fn next_position(real: Assignment, current: Assignment, next: Assignme
   counting_one_more(allowed_assignments(real), current)
 }
 
-proof fn counting_apart(others: [Assignment], real: Assignment, current: Assignment) {
-  require current != real, not comes_before(current, current)
-  claim others.count(other => comes_before(other, current))
-      + others.count_of(current)
-      + (if comes_before(real, current) { 0 } else { others.count_of(real) })
-    <= others.size
-
-  if others.size > 0 { counting_apart(others[..others.size - 1], real, current) }
-}
-
 // The list has the current assignment and the real one, as well as the others that come earlier.
 pub proof fn room_for_both(real: Assignment, current: Assignment) {
   require has_same_counts(current, real), current != real
@@ -156,5 +146,4 @@ pub proof fn room_for_both(real: Assignment, current: Assignment) {
   is_not_before_itself(current)
   each_assignment_is_listed_once(real, current)
   each_assignment_is_listed_once(real, real)
-  counting_apart(allowed_assignments(real), real, current)
 }
