@@ -1,7 +1,7 @@
 # Notes
 
 ## Open questions
-There are none.
+- **Should a stopped exact test keep anything?** The ticket for stopping says that a stopped test reports on what it has tried, but rule 2 says that an exact test asks about every assignment. It takes them in a fixed order, so those that it has tried aren't a fair sample, and their share can be far from the exact p-value either way. For now it ends at once and fails with `exact_test_stopped`. It could instead give bounds that count every untried assignment as unknown, but those would be wide until it had nearly finished, and rules 2 and 9 would need an exception.
 
 ## Rules that must always hold
 1. Every assignment that I'm asked about could have come from my trial's design: each block of each stratum keeps its group counts, and no cluster is split.
@@ -14,8 +14,10 @@ There are none.
 8. A two-sided p-value is twice the smaller one-sided one, and at most 1.
 9. If I give a rule, my statistic only sees assignments that the rule accepted, and an exact test shows it each of those once.
 10. An assignment that my rule rejects never counts toward the p-value.
+11. Once I've said stop, my statistic, my rule and my check aren't called again.
+12. A test that I never stop reports just what it would with no check.
 
-Rules 3 to 6, 9 and 10 hold for every tail.
+Rules 3 to 6, 9 and 10 hold for every tail. For a sample that's stopped, rule 6 needs the decision to stop not to depend on the statistic's answers.
 
 ## Other rules
 - The counts that are kept are of clusters, since those are what was randomized. If clusters differ in size, the number of participants with a label can vary.
@@ -30,8 +32,11 @@ Rules 3 to 6, 9 and 10 hold for every tail.
 - A draw limit below `samples` is refused with `draw_limit_too_low`, even for an exact test, and so is a negative one with no samples. Any other fault in the plan comes first, including `too_many_assignments`.
 - A design with more assignments than `exact_limit` is refused if `samples` is 0. That limit, and an interval's floor, go by the design's whole count, however few a rule accepts.
 - Counting what a rule accepts is refused if the design has more assignments than the limit, so always if that's 0 or negative. The rule needn't accept the real assignment, and isn't asked about it first.
-- Samples are drawn with replacement, so one may repeat or be the real assignment. The draws depend on the seed and on the order of the rows, and not on a rule.
-- A rule is asked about every draw, even one that repeats or is the real assignment. A draw that it rejects isn't a sample, and any other is. Drawing stops at the last sample or at the draw limit, which the first call, for the real assignment, doesn't count toward.
+- Samples are drawn with replacement, so one may repeat or be the real assignment. The draws depend on the seed and on the order of the rows, and not on a rule or a stop check.
+- A rule is asked about every draw, even one that repeats or is the real assignment. A draw that it rejects isn't a sample, and any other is. Drawing ends at the last sample, when a stop check says so, or at the draw limit, which the first call, for the real assignment, doesn't count toward.
+- A stop check is asked once before each assignment or draw that follows the real one, and at no other time. So it isn't asked if the test is refused first, or has nothing left to do. It's told how many have been tried since the real one, whether they were accepted, rejected or undecided.
+- A sample that's stopped reports on the draws that it has tried, and says both that it was stopped and that it fell short. One that only ran out of draws wasn't stopped.
+- An exact test that's stopped has no report, and fails with `exact_test_stopped`.
 - A test falls short only if it's sampled and has fewer samples than the plan asks for. Its p-value and interval are those of the samples that it has. With none, p is 1 and the interval ends at 1.
 - Block ids are local to a stratum, but a cluster id means one cluster in the whole trial. In a trial with clusters, someone who was randomized alone needs an id of their own.
 - A block whose units all have one label is accepted, and never changes.
