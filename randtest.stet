@@ -69,6 +69,21 @@ pub data ConstrainedReport {
   fell_short: Bool,
 }
 
+// What a test with a stop check found. With no acceptance rule, `rejected` and `undecided` are 0.
+pub data StoppableReport {
+  // This leaves out the assignments that the rule rejected.
+  report: Report,
+  // How many assignments the rule rejected, or in a sampled test how many draws.
+  rejected: Size,
+  // How many of the tally's failures were the rule's, because it couldn't tell.
+  undecided: Size,
+  // True if there are fewer samples than the plan asks for, because the test was stopped or the
+  // draws ran out. The report is then of the samples that there were.
+  fell_short: Bool,
+  // True if the check said stop.
+  was_stopped: Bool,
+}
+
 // Why a test has no report.
 pub type TestProblem =
   | negative_count
@@ -77,11 +92,14 @@ pub type TestProblem =
   | too_many_assignments
   // The statistic failed on the real assignment, so there's nothing to compare the others with.
   | real_evaluation_failed
-  // The rest are only for a test with an acceptance rule. This one's draw limit is below samples.
+  // The next three are only for a test with an acceptance rule. Here draw_limit is below samples.
   | draw_limit_too_low
   | real_assignment_rejected
   // The rule couldn't tell about the real assignment.
   | real_assignment_undecided
+  // A stop check ended an exact test. That takes the assignments in a fixed order, so those that it
+  // had tried aren't a fair sample, and give no p-value.
+  | exact_test_stopped
 
 // Describes the problem in English.
 export fn TestProblem.message(self) -> Text {
@@ -94,6 +112,7 @@ export fn TestProblem.message(self) -> Text {
     :draw_limit_too_low => "draw_limit can't be less than samples"
     :real_assignment_rejected => "the rule rejects the real assignment"
     :real_assignment_undecided => "the rule can't tell about the real assignment"
+    :exact_test_stopped => "an exact test that's stopped has no p-value"
   }
 }
 
@@ -345,6 +364,28 @@ export fn run_constrained(
 
   claim if not is_usable { fails and evaluate never called }
 
+  StoppableReport { report, rejected, undecided, fell_short, .. } =
+    run_constrained_stoppable(design, plan, draw_limit, rule, statistic, _ => false)
+
+  ConstrainedReport { report, rejected, undecided, fell_short }
+}
+
+// Runs the test of `run_constrained`, unless the caller stops it first.
+//
+// `should_stop` is asked once before each assignment or draw that follows the real one. It's told
+// how many of those have been tried, whatever the rule said of them, and returns true to stop or
+// false to go on. Its answer mustn't depend on the statistic's.
+//
+// A sample that's stopped reports on what it has tried. An exact test fails with
+// `exact_test_stopped`.
+export fn run_constrained_stoppable(
+  design: Design,
+  plan: Plan,
+  draw_limit: Int,
+  rule: fn([Label]) -> Answer,
+  statistic: fn([Label]) -> F64,
+  should_stop: fn(Int) -> Bool,
+) -> StoppableReport fails TestProblem {
   plan.validate()
   method = plan.method_for(design.count()) else fail :too_many_assignments
   if draw_limit < plan.samples { fail :draw_limit_too_low }
@@ -361,10 +402,15 @@ export fn run_constrained(
   is_two_sided = plan.tail == :two_sided
   compared_tail: SingleTail = if is_two_sided { :greater } else { plan.tail }
   comparison = Comparison { tail: compared_tail, observed, tie_tolerance }
-  counts = match method {
-    :exact => tally_all(design, comparison, rule, statistic)
-    :sampled =>
-      tally_sample(design, comparison, plan.samples, draw_limit, plan.seed, rule, statistic)
+  (counts, was_stopped) = match method {
+    :exact => {
+      all = tally_all(design, comparison, rule, statistic, should_stop)
+        else fail :exact_test_stopped
+      (all, false)
+    }
+    :sampled => tally_sample(
+      design, comparison, plan.samples, draw_limit, plan.seed, rule, statistic, should_stop,
+    )
   }
 
   (tail, tally) = if is_two_sided {
@@ -378,11 +424,12 @@ export fn run_constrained(
   prove tally.extreme() == extreme_evaluations(Comparison { tail, observed, tie_tolerance })
 
   (p_value, confidence_interval) = plan.bounds_for(tally, method, design.smallest_p_value())
-  ConstrainedReport {
+  StoppableReport {
     report: Report { method, observed, tie_tolerance, tail, tally, p_value, confidence_interval },
     rejected: counts.rejected,
     undecided: counts.undecided,
     fell_short: method == :sampled and tally.total() - 1 < plan.samples,
+    was_stopped,
   }
 }
 

@@ -37,9 +37,15 @@ pub fn evaluate(
   }
 }
 
+// The only place where a test calls the caller's stop check, so that claims can name those calls.
+pub fn is_told_to_stop(tried: Int, should_stop: fn(Int) -> Bool) -> Bool { should_stop(tried) }
+
 // How a test's evaluations came out. The undecided ones are among the tally's failures, and the
 // rejected ones aren't in it.
 pub data Counts { tally: Tally = Tally {}, rejected: Size = 0, undecided: Size = 0 }
+
+// Returns how many evaluations have followed the real assignment's.
+fn Counts.tried(self) -> Int { @tally.total() - 1 + @rejected }
 
 fn Counts.record(edit self, outcome: Outcome, comparison: Comparison) {
   // These spare the proofs of the loops from comparing floats.
@@ -112,25 +118,33 @@ spec fn is_up_to_date(counts: Counts, comparison: Comparison) -> Bool {
 }
 
 // Tallies every allowed assignment. The real one has been evaluated already, so it's skipped.
+//
+// Returns none if it's stopped, since the assignments that come first aren't a fair sample.
 pub fn tally_all(
   design: Design,
   comparison: Comparison,
   rule: fn([Label]) -> Answer,
   statistic: fn([Label]) -> F64,
-) -> Counts {
+  should_stop: fn(Int) -> Bool,
+) -> Counts? {
   claim before evaluate(_, asked, _) { has_same_counts(asked, design.real) }
   claim before evaluate(_, asked, _) {
     asked != design.real and not evaluate(assignment: asked) called
   }
 
-  claim every other: Assignment {
-    if has_same_counts(other, design.real) and other != design.real {
-      evaluate(assignment: other) called
+  claim if result is not none {
+    every other: Assignment {
+      if has_same_counts(other, design.real) and other != design.real {
+        evaluate(assignment: other) called
+      }
     }
   }
 
-  claim evaluate.calls.size == allowed_assignments(design.real).size - 1
-  claim is_up_to_date(result, comparison)
+  claim if result is not none {
+    evaluate.calls.size == allowed_assignments(design.real).size - 1
+  }
+
+  claim if result is some(counts) { is_up_to_date(counts, comparison) }
 
   var counts = Counts {}, assignment = design.real.first()
   proof first_position(design.real, assignment)
@@ -154,6 +168,7 @@ pub fn tally_all(
 
     if assignment != design.real {
       proof room_for_both(design.real, assignment)
+      if is_told_to_stop(counts.tried(), should_stop) { return none }
       counts.record(evaluate(design, assignment, rule, statistic), comparison)
     }
 
@@ -166,6 +181,8 @@ pub fn tally_all(
 
 // Tallies the real assignment, which has been evaluated already, and random ones. They're drawn
 // with replacement, so the real one may come up again. A rejected draw isn't one of the samples.
+//
+// Also returns whether it was stopped.
 pub fn tally_sample(
   design: Design,
   comparison: Comparison,
@@ -174,26 +191,30 @@ pub fn tally_sample(
   seed: u64,
   rule: fn([Label]) -> Answer,
   statistic: fn([Label]) -> F64,
-) -> Counts {
+  should_stop: fn(Int) -> Bool,
+) -> (Counts, Bool) {
   require 0 <= samples <= draw_limit
   claim before evaluate(_, asked, _) { has_same_counts(asked, design.real) }
   claim before evaluate(_, _, _) {
     evaluate.calls.size < draw_limit and evaluate.calls.size - rejected_evaluations() < samples
   }
 
-  claim is_up_to_date(result, comparison)
-  claim evaluate.calls.size <= draw_limit and evaluate.calls.size - result.rejected <= samples
-  claim evaluate.calls.size == draw_limit or evaluate.calls.size - result.rejected == samples
+  claim is_up_to_date(result.0, comparison)
+  claim evaluate.calls.size <= draw_limit and evaluate.calls.size - result.0.rejected <= samples
+  claim result.1
+    == (evaluate.calls.size < draw_limit and evaluate.calls.size - result.0.rejected < samples)
 
   var counts = Counts {}, assignment = copy design.real, rng = random.new(seed), drawn = 0
   while drawn < draw_limit and drawn - counts.rejected < samples {
     invariant is_up_to_date(counts, comparison) and evaluate.calls.size == drawn
     invariant has_same_counts(assignment, design.real)
 
+    if is_told_to_stop(drawn, should_stop) { return (counts, true) }
+
     assignment.shuffle(edit rng)
     drawn += 1
     counts.record(evaluate(design, assignment, rule, statistic), comparison)
   }
 
-  counts
+  (counts, false)
 }

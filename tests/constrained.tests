@@ -4,25 +4,9 @@ import /randtest { ConstrainedReport, Plan, TestProblem, run, run_constrained }
 import /src/acceptance { Answer }
 import /src/design { Design, Trial }
 import /src/tally { Bounds, Tail, Tally }
-
-fn exactly(share: F64) -> Bounds { Bounds { low: share, high: share } }
-
-fn is_about(bounds: Bounds, low: F64, high: F64) -> Bool {
-  (bounds.low - low).abs() < 5e-7 and (bounds.high - high).abs() < 5e-7
-}
-
-fn accept_if(condition: Bool) -> Answer {
-  if condition { :accept } else { :reject }
-}
-
-// The total of the treated people's numbers, which start at 1.
-fn treated_total(labels: [Int]) -> Int {
-  List.filled_by(labels.size, i => labels[i] * (i + 1)).sum()
-}
-
-fn difference_in_means(outcomes: [Int], labels: [Int]) -> F64 {
-  treated = List.filled_by(labels.size, i => labels[i] * outcomes[i]).sum()
-  F64(treated) / F64(labels.sum()) - F64(outcomes.sum() - treated) / F64(labels.size - labels.sum())
+import ./helpers {
+  accept_if, difference_in_means, exactly, fall_in_pressure, is_about, treated_total,
+  twelve_practices,
 }
 
 data Calls { rule: Int = 0, statistic: Int = 0 }
@@ -103,22 +87,6 @@ test "a bad plan is refused before either is called, and for its draw limit last
   }
 
   panic("the plan wasn't refused")
-}
-
-// The trial of hosts/c/example.c.
-fn twelve_practices() -> Design {
-  Design.new(Trial {
-    labels: [1, 1, 1, 0, 0, 1, 0, 0, 1, 1, 0, 0, 0, 0, 1, 1, 1, 0, 1, 1, 0, 0, 1, 1],
-    strata: List.filled_by(24, i => 1 + i / 12),
-    clusters: [1, 1, 1, 2, 2, 3, 4, 4, 5, 5, 6, 6, 7, 7, 8, 8, 8, 9, 10, 10, 11, 11, 12, 12],
-    uses_strata: true,
-    uses_clusters: true,
-  })
-}
-
-fn fall_in_pressure(labels: [Int]) -> F64 {
-  falls = [9, 12, 7, 3, 5, 4, 8, 6, 11, 8, 1, 4, 2, 6, 10, 7, 9, 7, 3, 6, 0, 5, 8, 12]
-  difference_in_means(falls, labels)
 }
 
 fn test_practices(plan: Plan, draw_limit: Int, edit calls: Calls) -> ConstrainedReport {

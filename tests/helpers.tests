@@ -1,0 +1,41 @@
+// Trials, statistics and comparisons that the worked answers share.
+
+import /src/acceptance { Answer }
+import /src/design { Design, Trial }
+import /src/tally { Bounds }
+
+pub fn exactly(share: F64) -> Bounds { Bounds { low: share, high: share } }
+
+pub fn is_about(bounds: Bounds, low: F64, high: F64) -> Bool {
+  (bounds.low - low).abs() < 5e-7 and (bounds.high - high).abs() < 5e-7
+}
+
+pub fn accept_if(condition: Bool) -> Answer {
+  if condition { :accept } else { :reject }
+}
+
+// The total of the treated people's numbers, which start at 1.
+pub fn treated_total(labels: [Int]) -> Int {
+  List.filled_by(labels.size, i => labels[i] * (i + 1)).sum()
+}
+
+pub fn difference_in_means(outcomes: [Int], labels: [Int]) -> F64 {
+  treated = List.filled_by(labels.size, i => labels[i] * outcomes[i]).sum()
+  F64(treated) / F64(labels.sum()) - F64(outcomes.sum() - treated) / F64(labels.size - labels.sum())
+}
+
+// The trial of hosts/c/example.c.
+pub fn twelve_practices() -> Design {
+  Design.new(Trial {
+    labels: [1, 1, 1, 0, 0, 1, 0, 0, 1, 1, 0, 0, 0, 0, 1, 1, 1, 0, 1, 1, 0, 0, 1, 1],
+    strata: List.filled_by(24, i => 1 + i / 12),
+    clusters: [1, 1, 1, 2, 2, 3, 4, 4, 5, 5, 6, 6, 7, 7, 8, 8, 8, 9, 10, 10, 11, 11, 12, 12],
+    uses_strata: true,
+    uses_clusters: true,
+  })
+}
+
+pub fn fall_in_pressure(labels: [Int]) -> F64 {
+  falls = [9, 12, 7, 3, 5, 4, 8, 6, 11, 8, 1, 4, 2, 6, 10, 7, 9, 7, 3, 6, 0, 5, 8, 12]
+  difference_in_means(falls, labels)
+}

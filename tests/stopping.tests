@@ -1,0 +1,152 @@
+// Checks tests that have a stop check against worked answers.
+
+import /randtest { Plan, StoppableReport, TestProblem, run_constrained_stoppable }
+import /src/acceptance { Answer }
+import /src/design { Design, Trial }
+import /src/tally { Bounds, Tally }
+import ./helpers { accept_if, exactly, fall_in_pressure, is_about, treated_total, twelve_practices }
+
+// How often the rule and the statistic were called, and what the check was told.
+data Calls { rule: Int = 0, statistic: Int = 0, told: List<Int> = [] }
+
+fn first_numbers(count: Size) -> List<Int> { List.filled_by(count, i => i) }
+
+// Runs a test whose check says stop when it's told `stop_at`.
+fn run_with_rule(
+  design: Design,
+  plan: Plan,
+  draw_limit: Int,
+  stop_at: Int,
+  edit calls: Calls,
+  rule: fn([Int]) -> Answer,
+  statistic: fn([Int]) -> F64,
+) -> StoppableReport {
+  calls = Calls {}
+  run_constrained_stoppable(
+    design,
+    plan,
+    draw_limit,
+    labels => {
+      calls.rule += 1
+      rule(labels)
+    },
+    labels => {
+      calls.statistic += 1
+      statistic(labels)
+    },
+    tried => {
+      calls.told.push(tried)
+      tried == stop_at
+    },
+  )
+}
+
+const sampled = Plan { samples: 999, seed: 2027, confidence: 0.99 }
+
+fn test_balanced_practices(
+  plan: Plan,
+  draw_limit: Int,
+  stop_at: Int,
+  edit calls: Calls,
+) -> StoppableReport {
+  run_with_rule(
+    twelve_practices(),
+    plan,
+    draw_limit,
+    stop_at,
+    edit calls,
+    labels => accept_if(11 <= labels.sum() <= 13),
+    fall_in_pressure,
+  )
+}
+
+test "a stopped sample reports what one that ran out of draws there would" {
+  var calls = Calls {}
+  found = test_balanced_practices(sampled, 30_000, 999, edit calls)
+  expect calls == Calls { rule: 1000, statistic: 823, told: first_numbers(1000) }
+  expect found.was_stopped and found.fell_short and found.rejected == 177
+  expect found.report.tally == Tally { more_extreme: 8, tied: 6, less_extreme: 809 }
+  expect found.report.p_value == exactly(28.0 / 823.0)
+  expect is_about(found.report.confidence_interval, 0.013630, 0.061565)
+
+  expect test_balanced_practices(sampled, 999, 999, edit calls)
+    == StoppableReport { ..found, was_stopped: false }
+  expect calls == Calls { rule: 1000, statistic: 823, told: first_numbers(999) }
+}
+
+// One of ten people is treated. The statistic is their number, and fails for the tenth.
+fn test_one_treated(
+  treated: Int,
+  plan: Plan,
+  draw_limit: Int,
+  stop_at: Int,
+  edit calls: Calls,
+) -> StoppableReport {
+  run_with_rule(
+    Design.new(Trial { labels: List.filled_by(10, i => Int(i + 1 == treated)) }),
+    plan,
+    draw_limit,
+    stop_at,
+    edit calls,
+    labels => match treated_total(labels) {
+      1 | 2 => :reject
+      3 => :cannot_tell
+      else => :accept
+    },
+    labels => if treated_total(labels) == 10 { F64.nan() } else { F64(treated_total(labels)) },
+  )
+}
+
+test "the check is told of rejected and undecided draws, and a stopped report keeps them" {
+  var calls = Calls {}
+  found = test_one_treated(8, Plan { ..sampled, tail: :greater }, 5000, 200, edit calls)
+  expect calls == Calls { rule: 201, statistic: 146, told: first_numbers(201) }
+  expect found.was_stopped and found.fell_short and found.rejected == 38 and found.undecided == 17
+  expect found.report.tally == Tally { more_extreme: 19, tied: 26, less_extreme: 81, failed: 37 }
+  expect found.report.p_value == Bounds { low: 45.0 / 163.0, high: 82.0 / 163.0 }
+  expect is_about(found.report.confidence_interval, 0.186419, 0.603004)
+}
+
+test "a test that's refused never asks the check" {
+  (treated, draw_limit, problem, expected) = each(
+    (1, 5000, TestProblem.real_assignment_rejected, Calls { rule: 1 }),
+    (3, 5000, TestProblem.real_assignment_undecided, Calls { rule: 1 }),
+    (10, 5000, TestProblem.real_evaluation_failed, Calls { rule: 1, statistic: 1 }),
+    (8, 998, TestProblem.draw_limit_too_low, Calls {}),
+  )
+
+  var calls = Calls {}
+  _ = test_one_treated(
+    treated,
+    Plan { ..sampled, tail: :greater },
+    draw_limit,
+    0,
+    edit calls,
+  ) catch TestProblem(refusal) {
+    expect refusal == problem and calls == expected
+    return
+  }
+
+  panic("the test wasn't refused")
+}
+
+// The real assignment is skipped when its turn comes.
+test "an exact test asks the check before each assignment but the real one" {
+  var calls = Calls {}
+  found = test_one_treated(each(4..10), Plan { exact_limit: 10 }, 0, 9, edit calls)
+  expect calls == Calls { rule: 10, statistic: 7, told: first_numbers(9) }
+  expect not found.was_stopped and not found.fell_short
+}
+
+test "an exact test that's stopped ends at once, with no p-value" {
+  plan = Plan { exact_limit: 400, samples: each(0, 999) }
+  stop_at = each(0, 1, 200, 398)
+  var calls = Calls {}
+  expect test_balanced_practices(
+    plan,
+    999,
+    stop_at,
+    edit calls,
+  ) fails TestProblem.exact_test_stopped
+  expect calls.rule == 1 + stop_at and calls.told == first_numbers(1 + stop_at)
+}
