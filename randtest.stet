@@ -370,14 +370,27 @@ export fn run_constrained(
   ConstrainedReport { report, rejected, undecided, fell_short }
 }
 
-// Runs the test of `run_constrained`, unless the caller stops it first.
+// Runs the test of `run`, unless the caller stops it first.
 //
 // `should_stop` is asked once before each assignment or draw that follows the real one. It's told
-// how many of those have been tried, whatever the rule said of them, and returns true to stop or
-// false to go on. Its answer mustn't depend on the statistic's.
+// how many of those have been tried, and returns true to stop or false to go on. Its answer mustn't
+// depend on the statistic's.
 //
 // A sample that's stopped reports on what it has tried. An exact test fails with
 // `exact_test_stopped`.
+export fn run_stoppable(
+  design: Design,
+  plan: Plan,
+  statistic: fn([Label]) -> F64,
+  should_stop: fn(Int) -> Bool,
+) -> StoppableReport fails TestProblem {
+  run_constrained_stoppable(design, plan, plan.samples, _ => :accept, statistic, should_stop)
+}
+
+// Runs the test of `run_constrained`, unless the caller stops it first.
+//
+// `should_stop` works as it does in `run_stoppable`. An assignment or a draw has been tried whether
+// the rule accepted it, rejected it or couldn't tell.
 export fn run_constrained_stoppable(
   design: Design,
   plan: Plan,

@@ -1,6 +1,8 @@
 // Checks tests that have a stop check against worked answers.
 
-import /randtest { Plan, StoppableReport, TestProblem, run_constrained_stoppable }
+import /randtest {
+  Plan, StoppableReport, TestProblem, run, run_constrained_stoppable, run_stoppable,
+}
 import /src/acceptance { Answer }
 import /src/design { Design, Trial }
 import /src/tally { Bounds, Tally }
@@ -42,6 +44,72 @@ fn run_with_rule(
 }
 
 const sampled = Plan { samples: 999, seed: 2027, confidence: 0.99 }
+
+fn test_practices(plan: Plan, stop_at: Int, edit calls: Calls) -> StoppableReport {
+  calls = Calls {}
+  run_stoppable(
+    twelve_practices(),
+    plan,
+    labels => {
+      calls.statistic += 1
+      fall_in_pressure(labels)
+    },
+    tried => {
+      calls.told.push(tried)
+      tried == stop_at
+    },
+  )
+}
+
+const long = Plan { ..sampled, samples: 9999 }
+
+test "a stopped sample reports on the draws that it has tried" {
+  var calls = Calls {}
+  found = test_practices(long, 500, edit calls)
+  expect calls == Calls { statistic: 501, told: first_numbers(501) }
+  expect found.was_stopped and found.fell_short and found.rejected == 0 and found.undecided == 0
+  expect found.report.tail == :greater
+  expect found.report.tally == Tally { more_extreme: 9, tied: 3, less_extreme: 489 }
+  expect found.report.p_value == exactly(24.0 / 501.0)
+  expect is_about(found.report.confidence_interval, 0.017385, 0.090047)
+}
+
+test "the check isn't asked after the last sample" {
+  var calls = Calls {}
+  found = test_practices(long, 9999, edit calls)
+  expect calls == Calls { statistic: 10_000, told: first_numbers(9999) }
+  expect not found.was_stopped and not found.fell_short
+  expect found.report.tally == Tally { more_extreme: 136, tied: 20, less_extreme: 9844 }
+  expect found.report.p_value == exactly(0.0312)
+}
+
+test "a sample that's stopped before its first draw rules nothing out" {
+  var calls = Calls {}
+  found = test_practices(long, 0, edit calls)
+  expect calls == Calls { statistic: 1, told: [0] }
+  expect found.was_stopped and found.fell_short
+  expect found.report.tally == Tally { tied: 1 } and found.report.p_value == exactly(1.0)
+  expect found.report.confidence_interval == Bounds { low: 0.005, high: 1.0 }
+}
+
+test "an exact test that isn't stopped has its usual report" {
+  plan = Plan { exact_limit: 400 }
+  var calls = Calls {}
+  found = test_practices(plan, -1, edit calls)
+  expect calls == Calls { statistic: 400, told: first_numbers(399) }
+  expect found.report.method == :exact and not found.was_stopped and not found.fell_short
+  expect found.report.tail == :greater
+  expect found.report.tally == Tally { more_extreme: 6, tied: 1, less_extreme: 393 }
+  expect found.report.p_value == exactly(0.035)
+  expect found.report == run(twelve_practices(), plan, fall_in_pressure)
+}
+
+test "a design with one assignment leaves nothing to stop" {
+  design = Design.new(Trial { labels: [1, 1] })
+  found =
+    run_stoppable(design, Plan { exact_limit: 1 }, _ => 0.0, _ => panic("the check was asked"))
+  expect not found.was_stopped and found.report.p_value == exactly(1.0)
+}
 
 fn test_balanced_practices(
   plan: Plan,
@@ -149,4 +217,7 @@ test "an exact test that's stopped ends at once, with no p-value" {
     edit calls,
   ) fails TestProblem.exact_test_stopped
   expect calls.rule == 1 + stop_at and calls.told == first_numbers(1 + stop_at)
+
+  expect test_practices(plan, stop_at, edit calls) fails TestProblem.exact_test_stopped
+  expect calls == Calls { statistic: 1 + stop_at, told: first_numbers(1 + stop_at) }
 }
