@@ -2,7 +2,10 @@
 // keeps those that the spec allows. The model calls nothing of the library's.
 
 import random
-import /randtest { ConstrainedReport, Plan, Report, run, run_constrained }
+import /randtest {
+  ConstrainedReport, Plan, Report, StoppableReport, TestProblem, run, run_constrained,
+  run_constrained_stoppable, run_stoppable,
+}
 import /src/acceptance { Answer, AnswerCounts, count_accepted }
 import /src/design { Design, Trial }
 import /src/tally { Bounds, Tail }
@@ -435,4 +438,151 @@ test "a constrained sample favors no accepted assignment" {
   for labels in accepted {
     expect 320 <= trace.evaluated[1..].count(seen => seen == labels) <= 480
   }
+}
+
+// A call of one of the caller's functions.
+type Call = rule(List<Int>) | statistic(List<Int>) | check(Int)
+
+// Closures can't share a list, so they put their calls in order here.
+port Diary {
+  note(call: Call)
+  take_calls() -> List<Call>
+}
+
+type FakeDiary { calls: List<Call> = [] }
+
+FakeDiary is Diary {
+  fn note(edit self, call: Call) { @calls.push(call) }
+  fn take_calls(edit self) -> List<Call> { replace(edit @calls, []) }
+}
+
+with Diary = FakeDiary {}
+
+// Runs a test whose check says stop when it's told `stop_at`, and would say go on if asked again.
+fn run_with_check(
+  people: [Person],
+  plan: Plan,
+  draw_limit: Int,
+  rule: Rule,
+  stop_at: Int,
+) -> StoppableReport {
+  run_constrained_stoppable(
+    design_of(people),
+    plan,
+    draw_limit,
+    labels => {
+      Diary.note(:rule(copy labels))
+      rule.get(labels) else panic("the design doesn't allow that")
+    },
+    labels => {
+      Diary.note(:statistic(copy labels))
+      F64(score(people, labels))
+    },
+    tried => {
+      Diary.note(:check(tried))
+      tried == stop_at
+    },
+  )
+}
+
+// The calls of a test with a check, given the assignments that it would ask about with none.
+fn calls_until(stop_at: Int, rule: Rule, assignments: [List<Int>]) -> List<Call> {
+  var calls = List<Call>()
+  for i, labels in assignments {
+    if i > 0 { calls.push(:check(i - 1)) }
+    if i - 1 == stop_at { break }
+    calls.push(:rule(labels))
+    if rule[labels] == :accept { calls.push(:statistic(labels)) }
+  }
+
+  calls
+}
+
+test "a test that's never stopped makes the calls of one with no check, and has its report" (
+  seed: u64,
+  tail: Tail,
+) {
+  people = make_people(seed)
+  rule = make_rule(people, seed, Answer.all)
+  plan = Plan { tail, exact_limit: each(0, 1000), samples: 12, seed }
+  draw_limit = each(12, 100)
+  Trace { found, asked, .. } = run_with_rule(people, plan, draw_limit, rule)
+  ConstrainedReport { report, rejected, undecided, fell_short } = found
+
+  // This check would say stop if it were asked once more.
+  stop_at = asked.size - 1
+  expect run_with_check(people, plan, draw_limit, rule, stop_at)
+    == StoppableReport { report, rejected, undecided, fell_short, was_stopped: false }
+  expect Diary.take_calls() == calls_until(stop_at, rule, asked)
+
+  plain = run(design_of(people), plan, labels => F64(score(people, labels)))
+  expect run_stoppable(design_of(people), plan, labels => F64(score(people, labels)), _ => false)
+    == StoppableReport {
+      report: plain,
+      rejected: 0,
+      undecided: 0,
+      fell_short: false,
+      was_stopped: false,
+    }
+}
+
+test "wherever a sample is stopped, it ends at once and reports on its draws so far" (
+  seed: u64,
+  tail: Tail,
+) {
+  people = make_people(seed)
+  rule = make_rule(people, seed, Answer.all)
+  plan = Plan { tail, samples: 8, seed }
+  draw_limit = each(8, 100)
+  asked = run_with_rule(people, plan, draw_limit, rule).asked
+  for stop_at in 0..asked.size - 1 {
+    found = run_with_check(people, plan, draw_limit, rule, stop_at)
+    expect Diary.take_calls() == calls_until(stop_at, rule, asked)
+    expect found.was_stopped and found.fell_short
+
+    tried = asked[1..1 + stop_at]
+    expect found.rejected == given(:reject, rule, tried).size
+    expect found.undecided == given(:cannot_tell, rule, tried).size
+
+    // The report is that of a whole test, of just as many samples.
+    samples = stop_at - found.rejected
+    if samples == 0 {
+      expect found.report.p_value.low == 1.0 and found.report.confidence_interval.high == 1.0
+    } else {
+      expect found.report == run_with_rule(people, Plan { ..plan, samples }, 100, rule).found.report
+    }
+  }
+}
+
+test "wherever an exact test is stopped, it ends at once with no report" (seed: u64) {
+  people = make_people(seed)
+  rule = make_rule(people, seed, Answer.all)
+  plan = Plan { exact_limit: 1000 }
+  asked = run_with_rule(people, plan, 0, rule).asked
+  for stop_at in 0..asked.size - 1 {
+    expect run_with_check(people, plan, 0, rule, stop_at) fails TestProblem.exact_test_stopped
+    expect Diary.take_calls() == calls_until(stop_at, rule, asked)
+  }
+}
+
+test "90% intervals cover the exact p-value in at least 90% of runs that are stopped at random" {
+  tail = each(Tail.all)
+  var covered = 0
+  for seed in 0..u64(100) {
+    people = make_people(seed)
+    var rng = random.stream(seed, 1)
+    plan = Plan { tail, samples: 1_000_000, seed, confidence: 0.9 }
+    found = run_stoppable(
+      design_of(people),
+      plan,
+      labels => F64(score(people, labels)),
+      _ => rng.chance(0.01),
+    )
+    expect found.was_stopped
+
+    interval = found.report.confidence_interval
+    if interval.low <= true_p_value(people, tail) <= interval.high { covered += 1 }
+  }
+
+  expect covered >= 90
 }
