@@ -4,6 +4,7 @@
 #include <assert.h>
 #include <math.h>
 #include <pthread.h>
+#include <signal.h>
 #include <stdbool.h>
 #include <stdio.h>
 #include <stdlib.h>
@@ -468,6 +469,112 @@ static void memory_does_not_grow_with_assignments_or_draws(void) {
   randtest_drop_Design(&design);
 }
 
+struct stop {
+  int64_t at;  // The check says stop when it's told this.
+  int64_t calls;
+};
+
+static bool has_tried_enough(void *context, int64_t tried) {
+  struct stop *stop = context;
+  assert(tried == stop->calls++ && tried <= stop->at);
+  return tried == stop->at;
+}
+
+static void a_check_has_its_own_context_beside_a_rule(void) {
+  randtest_Design design =
+      design_of((randtest_Trial){.labels = COLUMN(0, 0, 0, 0, 0, 0, 0, 1, 0, 0)});
+  randtest_Plan plan = {
+      .tail = randtest_Tail_greater, .samples = 999, .seed = 2027, .confidence = 0.99};
+  int asked = 0, evaluated = 0;
+  struct stop stop = {.at = 200};
+  randtest_StoppableReportOrTestProblem result =
+      randtest_run_constrained_stoppable(&design, &plan, 5000, rejects_two_and_doubts_one, &asked,
+                                         fails_for_tenth, &evaluated, has_tried_enough, &stop);
+  assert(result.kind == randtest_StoppableReportOrTestProblem_ok);
+  assert(asked == 201 && evaluated == 146 && stop.calls == 201);
+  assert(result.ok.was_stopped && result.ok.fell_short);
+  assert(result.ok.rejected == 38 && result.ok.undecided == 17);
+  assert(result.ok.report.p_value.low == 45.0 / 163 && result.ok.report.p_value.high == 82.0 / 163);
+  randtest_drop_Design(&design);
+}
+
+static void a_stopped_exact_test_has_no_report(void) {
+  randtest_Design design = tea_tasting();
+  randtest_Plan plan = {.exact_limit = 70};
+  struct taster taster = {.failing_score = -1};
+  struct stop stop = {.at = 68};
+  randtest_StoppableReportOrTestProblem result =
+      randtest_run_stoppable(&design, &plan, cups_right, &taster, has_tried_enough, &stop);
+  assert(result.kind == randtest_StoppableReportOrTestProblem_failed);
+  assert(taster.calls == 69 && stop.calls == 69);
+  expect_text(randtest_TestProblem_message(result.failed),
+              "an exact test that's stopped has no p-value");
+  randtest_drop_Design(&design);
+}
+
+static volatile sig_atomic_t caught_signal;
+
+static void catch_signal(int number) { caught_signal = number; }
+
+static bool was_interrupted(void *context, int64_t tried) {
+  (void)context, (void)tried;
+  return caught_signal;
+}
+
+static double interrupts_millionth_call(void *calls, randtest_IntSlice labels) {
+  if (++*(int *)calls == MILLION) raise(SIGINT);
+  return (double)treated_baseline(labels);
+}
+
+// The plan would never end, and the heap couldn't hold a byte for each draw.
+static void an_interrupt_keeps_the_evaluation_that_was_under_way(void) {
+  randtest_Design design = tea_tasting();
+  randtest_Plan plan = {.samples = INT64_MAX, .confidence = 0.99};
+  randtest_Heap heap = {.limit = MILLION / 2};
+  static randtest_StoppableReportOrTestProblem result;
+  static int calls;
+  signal(SIGINT, catch_signal);
+  assert(randtest_TRY(&heap, result = randtest_run_stoppable(&design, &plan,
+                                                             interrupts_millionth_call, &calls,
+                                                             was_interrupted, NULL)) ==
+         randtest_RETURNED);
+  signal(SIGINT, SIG_DFL);
+
+  assert(result.kind == randtest_StoppableReportOrTestProblem_ok && result.ok.was_stopped);
+  assert(calls == MILLION && randtest_Tally_total(&result.ok.report.tally) == MILLION);
+  randtest_drop_Design(&design);
+}
+
+struct stopped_job {
+  const randtest_Design *design;
+  struct stop stop;
+};
+
+static void *stop_tea_tasting(void *context) {
+  struct stopped_job *job = context;
+  randtest_Plan plan = {.samples = MILLION, .confidence = 0.99};
+  struct taster taster = {.failing_score = -1};
+  randtest_StoppableReportOrTestProblem result =
+      randtest_run_stoppable(job->design, &plan, cups_right, &taster, has_tried_enough, &job->stop);
+  assert(result.kind == randtest_StoppableReportOrTestProblem_ok && result.ok.was_stopped);
+  assert(randtest_Tally_total(&result.ok.report.tally) == 1 + job->stop.at);
+  return NULL;
+}
+
+static void a_check_stops_only_its_own_thread(void) {
+  enum { THREADS = 4 };
+  randtest_Design design = tea_tasting();
+  pthread_t threads[THREADS];
+  struct stopped_job jobs[THREADS];
+  for (int i = 0; i < THREADS; i++) {
+    jobs[i] = (struct stopped_job){.design = &design, .stop = {.at = 50000 * (i + 1)}};
+    assert(pthread_create(&threads[i], NULL, stop_tea_tasting, &jobs[i]) == 0);
+  }
+
+  for (int i = 0; i < THREADS; i++) assert(pthread_join(threads[i], NULL) == 0);
+  randtest_drop_Design(&design);
+}
+
 int main(void) {
   a_split_cluster_is_refused();
   a_column_without_its_size_is_refused();
@@ -486,5 +593,9 @@ int main(void) {
   each_answer_of_a_rule_reaches_the_report();
   an_unknown_answer_stops_the_call();
   memory_does_not_grow_with_assignments_or_draws();
+  a_check_has_its_own_context_beside_a_rule();
+  a_stopped_exact_test_has_no_report();
+  an_interrupt_keeps_the_evaluation_that_was_under_way();
+  a_check_stops_only_its_own_thread();
   puts("The C tests passed.");
 }
