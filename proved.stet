@@ -1,18 +1,22 @@
-// What the caller's statistic and rule see, and what becomes of their answers. None of it is built.
+// What the caller's functions are given, and what becomes of their answers. None of it is built.
 //
 // A function can't make claims about the calls of its own callback, so `run` makes its claims about
-// `evaluate`. Here a port stands in for both callbacks. It may give any answer at any time, and
+// `evaluate`. Here a port stands in for each callback. It may give any answer at any time, and
 // these claims see each of its calls, even one that doesn't go through `evaluate`.
 
-import ./randtest { ConstrainedReport, Plan, Report, run, run_constrained }
+import ./randtest {
+  ConstrainedReport, Plan, Report, StoppableReport, run, run_constrained, run_constrained_stoppable,
+  run_stoppable,
+}
 import ./src/acceptance { Answer, AnswerCounts, ask, count_accepted }
 import ./src/assignment { Assignment, Label, has_same_counts }
 import ./src/design { Design, Trial }
-import ./src/evaluation { Outcome, evaluate }
+import ./src/evaluation { Outcome, evaluate, is_told_to_stop }
 
 pub port Caller {
   statistic(labels: [Label]) -> F64
   rule(labels: [Label]) -> Answer
+  should_stop(tried: Int) -> Bool
 }
 
 // An evaluation is one call, with that assignment's labels, and its answer is used unchanged.
@@ -94,6 +98,61 @@ pub fn test_with_rule(design: Design, plan: Plan, draw_limit: Int) -> Constraine
     draw_limit,
     labels => Caller.rule(labels),
     labels => Caller.statistic(labels),
+  )
+}
+
+// The check is asked in one call, with the number that was meant, and its answer is used unchanged.
+pub fn check_for_caller(tried: Int) -> Bool {
+  claim Caller.should_stop.calls.size == 1
+  claim before Caller.should_stop(told) { told == tried }
+  claim last Caller.should_stop returned answer and answer == result
+
+  is_told_to_stop(tried, told => Caller.should_stop(told))
+}
+
+pub fn test_with_check(design: Design, plan: Plan) -> StoppableReport {
+  // Once the caller has said stop, nothing of theirs is called again.
+  claim before Caller.statistic(_) { not Caller.should_stop returned true }
+  claim before Caller.should_stop(_) { not Caller.should_stop returned true }
+
+  // Neither is called except where `run_constrained_stoppable`'s claims see it.
+  claim Caller.should_stop.calls.size == is_told_to_stop.calls.size
+  claim Caller.statistic.calls.size == evaluate.calls.size
+
+  // No answer is lost, and the report says whether the caller stopped it.
+  claim if succeeds { Caller.statistic.calls.size == result.report.tally.total() }
+  claim if succeeds { result.was_stopped == (Caller.should_stop returned true) }
+
+  run_stoppable(
+    design,
+    plan,
+    labels => Caller.statistic(labels),
+    tried => Caller.should_stop(tried),
+  )
+}
+
+pub fn test_with_rule_and_check(design: Design, plan: Plan, draw_limit: Int) -> StoppableReport {
+  // Once the caller has said stop, nothing of theirs is called again.
+  claim before Caller.rule(_) { not Caller.should_stop returned true }
+  claim before Caller.statistic(_) { not Caller.should_stop returned true }
+  claim before Caller.should_stop(_) { not Caller.should_stop returned true }
+
+  // None is called except where `run_constrained_stoppable`'s claims see it.
+  claim Caller.should_stop.calls.size == is_told_to_stop.calls.size
+  claim Caller.rule.calls.size == evaluate.calls.size
+  claim Caller.statistic.calls.size
+    == evaluate.calls.count(call => call.result is some(:accepted(_)))
+
+  claim before Caller.rule(labels) { keeps_design(design, labels) }
+  claim before Caller.statistic(labels) { last Caller.rule(labels) returned :accept }
+
+  run_constrained_stoppable(
+    design,
+    plan,
+    draw_limit,
+    labels => Caller.rule(labels),
+    labels => Caller.statistic(labels),
+    tried => Caller.should_stop(tried),
   )
 }
 

@@ -5,8 +5,8 @@ import ./src/assignment { Assignment, Label, has_same_counts }
 import ./src/binomial
 import ./src/design { Design }
 import ./src/evaluation {
-  evaluate, extreme_evaluations, failed_evaluations, rejected_evaluations, tally_all, tally_sample,
-  undecided_evaluations,
+  evaluate, extreme_evaluations, failed_evaluations, has_said_stop, is_told_to_stop,
+  rejected_evaluations, tally_all, tally_sample, undecided_evaluations,
 }
 import ./src/listing { allowed_assignments }
 import ./src/tally {
@@ -245,6 +245,9 @@ export fn run_constrained(
   rule: fn([Label]) -> Answer,
   statistic: fn([Label]) -> F64,
 ) -> ConstrainedReport fails TestProblem {
+  // With no check, nothing stops the test.
+  claim is_told_to_stop never returned true
+
   // Every assignment keeps each block's group counts, and the real one comes first.
   claim before evaluate(used, asked, _) {
     identical(used, design) and has_same_counts(asked, design.real)
@@ -308,32 +311,10 @@ export fn run_constrained(
     }
   }
 
-  // The tolerance and the tail are as they are with no rule.
-  claim if succeeds {
-    size = result.report.observed.abs()
-    by_default = if not size.is_finite() { 0.0 } else if size > 1.0 { 1e-10 * size } else { 1e-10 }
-    result.report.tie_tolerance
-      == (if plan.ties_within == 0.0 { by_default } else { plan.ties_within })
-  }
-
-  claim if succeeds { 0.0 <= result.report.tie_tolerance < F64.infinity() }
-  claim if succeeds {
-    greater = extreme_evaluations(comparison_for(:greater, result.report))
-    less = extreme_evaluations(comparison_for(:less, result.report))
-    smaller: Tail = if less < greater { :less } else { :greater }
-    result.report.tail == (if plan.tail == :two_sided { smaller } else { plan.tail })
-  }
-
-  // The p-value is that tail's share of the evaluations that weren't rejected. Failures raise the
-  // top, whether they're the rule's or the statistic's.
-  claim if succeeds {
-    report = result.report
-    extreme = extreme_evaluations(comparison_for(report.tail, report))
-    kept = evaluate.calls.size - rejected_evaluations()
-    report.tally.more_extreme + report.tally.tied == extreme
-      and report.p_value.low == plan.reported(F64(extreme) / F64(kept))
-      and report.p_value.high == plan.reported(F64(extreme + failed_evaluations()) / F64(kept))
-  }
+  // The tolerance and the tail are as they are with no rule, and the p-value is that tail's share.
+  claim if succeeds { plan.agrees_with_tolerance(result.report) }
+  claim if succeeds { plan.agrees_with_tail(result.report) }
+  claim if succeeds { plan.agrees_with_p_value(result.report) }
 
   // Neither it nor the interval is ever zero. The interval contains it, and equals it in an exact
   // test.
@@ -384,6 +365,23 @@ export fn run_stoppable(
   statistic: fn([Label]) -> F64,
   should_stop: fn(Int) -> Bool,
 ) -> StoppableReport fails TestProblem {
+  // With no rule, every evaluation gets as far as the statistic, so the draws never run out.
+  claim evaluate never returned :rejected
+  claim evaluate never returned :undecided
+  claim if succeeds {
+    rejected_evaluations() == 0 and result.fell_short == result.was_stopped
+  }
+
+  // A stopped sample has a report, and a stopped exact test has none.
+  spec is_exact = allowed_assignments(design.real).size <= plan.exact_limit
+  claim if has_said_stop() and is_exact { fails :exact_test_stopped }
+  claim if has_said_stop() and not is_exact { succeeds and result.was_stopped }
+
+  // The report is of the evaluations that were made.
+  claim if succeeds { plan.agrees_with_tolerance(result.report) }
+  claim if succeeds { plan.agrees_with_tail(result.report) }
+  claim if succeeds { plan.agrees_with_p_value(result.report) }
+
   run_constrained_stoppable(design, plan, plan.samples, _ => :accept, statistic, should_stop)
 }
 
@@ -399,6 +397,130 @@ export fn run_constrained_stoppable(
   statistic: fn([Label]) -> F64,
   should_stop: fn(Int) -> Bool,
 ) -> StoppableReport fails TestProblem {
+  // Once the check has said stop, nothing is evaluated, and it isn't asked again.
+  claim before evaluate(_, _, _) { not has_said_stop() }
+  claim before is_told_to_stop(_, _) { not has_said_stop() }
+
+  // It's asked once before each evaluation but the real one's, and told how many of those there
+  // have been. It's asked at no other time.
+  claim before evaluate(_, _, _) { is_told_to_stop.calls.size == evaluate.calls.size }
+  claim before is_told_to_stop(tried, _) {
+    tried == evaluate.calls.size - 1 and tried == is_told_to_stop.calls.size
+  }
+
+  claim is_told_to_stop.calls.size == max(evaluate.calls.size - 1, 0) + Int(has_said_stop())
+
+  // It isn't asked if there's nothing left to do.
+  spec is_exact = allowed_assignments(design.real).size <= plan.exact_limit
+  claim before is_told_to_stop(tried, _) {
+    if is_exact {
+      tried < allowed_assignments(design.real).size - 1
+    } else {
+      tried < draw_limit and tried - rejected_evaluations() < plan.samples
+    }
+  }
+
+  // A sample that's stopped has a report, which says so. Part of an exact test never has one.
+  claim if succeeds { result.was_stopped == has_said_stop() }
+  claim if has_said_stop() and is_exact { fails :exact_test_stopped }
+  claim if has_said_stop() and not is_exact { succeeds and result.fell_short }
+
+  // Every assignment keeps each block's group counts, and the real one comes first.
+  claim before evaluate(used, asked, _) {
+    identical(used, design) and has_same_counts(asked, design.real)
+  }
+
+  claim before evaluate(_, asked, _) { evaluate called or asked == design.real }
+
+  // An exact test asks about every such assignment, and none twice. It can't fall short.
+  claim if succeeds { (result.report.method == :exact) == is_exact }
+  claim if succeeds and is_exact {
+    every allowed: Assignment {
+      if has_same_counts(allowed, design.real) { evaluate(assignment: allowed) called }
+    }
+  }
+
+  claim before evaluate(_, asked, _) {
+    if is_exact { not evaluate(assignment: asked) called }
+  }
+
+  claim if succeeds and is_exact {
+    design.count() == evaluate.calls.size and not result.fell_short
+  }
+
+  // A sampled test has as many samples as the plan asks for, or else it was stopped or used all its
+  // draws, and says that it fell short.
+  claim if succeeds and not is_exact {
+    draws = evaluate.calls.size - 1
+    samples = draws - rejected_evaluations()
+    draws <= draw_limit
+      and (if result.fell_short {
+        samples < plan.samples and result.was_stopped == (draws < draw_limit)
+      } else {
+        samples == plan.samples
+      })
+  }
+
+  // It never draws past the limit, or once it has its samples.
+  claim before evaluate(_, _, _) {
+    if not is_exact {
+      evaluate.calls.size <= draw_limit
+        and evaluate.calls.size - rejected_evaluations() <= plan.samples
+    }
+  }
+
+  // Each evaluation is either rejected or in the tally, where the undecided ones have failed.
+  claim if succeeds {
+    result.rejected == rejected_evaluations()
+      and result.undecided == undecided_evaluations()
+      and result.report.tally.failed == failed_evaluations()
+      and result.report.tally.total() == evaluate.calls.size - rejected_evaluations()
+  }
+
+  // This tells `run`'s proof that a rule which never rejects leaves nothing out.
+  claim if succeeds { result.rejected == 0 or evaluate returned :rejected }
+
+  // The others are compared with the statistic of the real assignment, which the rule accepted.
+  claim if succeeds {
+    any evaluate(_, asked, _) returned answer {
+      asked == design.real and answer == :accepted(result.report.observed)
+    }
+  }
+
+  // The tolerance and the tail are as they are with no rule, and the p-value is that tail's share.
+  claim if succeeds { plan.agrees_with_tolerance(result.report) }
+  claim if succeeds { plan.agrees_with_tail(result.report) }
+  claim if succeeds { plan.agrees_with_p_value(result.report) }
+
+  // Neither it nor the interval is ever zero. The interval contains it, and equals it in an exact
+  // test.
+  claim if succeeds {
+    (p_value, interval) = (result.report.p_value, result.report.confidence_interval)
+    0.0 < interval.low <= p_value.low <= p_value.high <= interval.high <= 1.0
+  }
+
+  claim if succeeds and is_exact { result.report.confidence_interval == result.report.p_value }
+
+  // A sample's interval is that of the samples that it has, with the whole design's floor.
+  claim if succeeds and not is_exact {
+    tally = result.report.tally
+    (hits, samples) = (tally.extreme() - 1, tally.total() - 1)
+    risk = (1.0 - plan.confidence) / 2.0
+    low = max(binomial.lower_limit(hits, samples, risk), design.smallest_p_value())
+    high = binomial.upper_limit(hits + tally.failed, samples, risk)
+    result.report.confidence_interval.low == plan.reported(min(low, tally.share().low))
+      and result.report.confidence_interval.high == plan.reported(max(high, tally.share().high))
+  }
+
+  // A usable plan that isn't stopped gets a report, unless the real assignment is rejected or its
+  // evaluation fails. Any other plan is refused before anything of the caller's is called.
+  spec is_usable = plan.is_valid() and (is_exact or plan.samples > 0) and draw_limit >= plan.samples
+  claim if is_usable and not has_said_stop() {
+    succeeds or (evaluate.calls.size == 1 and rejected_evaluations() + failed_evaluations() == 1)
+  }
+
+  claim if not is_usable { fails and evaluate never called }
+
   plan.validate()
   method = plan.method_for(design.count()) else fail :too_many_assignments
   if draw_limit < plan.samples { fail :draw_limit_too_low }
@@ -448,6 +570,32 @@ export fn run_constrained_stoppable(
 
 spec fn comparison_for(tail: SingleTail, report: Report) -> Comparison {
   Comparison { tail, observed: report.observed, tie_tolerance: report.tie_tolerance }
+}
+
+// The tolerance is the plan's, or else the default. It's never negative, infinite or NaN.
+spec fn Plan.agrees_with_tolerance(self, report: Report) -> Bool {
+  size = report.observed.abs()
+  by_default = if not size.is_finite() { 0.0 } else if size > 1.0 { 1e-10 * size } else { 1e-10 }
+  report.tie_tolerance == (if @ties_within == 0.0 { by_default } else { @ties_within })
+    and 0.0 <= report.tie_tolerance < F64.infinity()
+}
+
+// The report's tail is the plan's, or for a two-sided test the one with fewer extreme results.
+spec fn Plan.agrees_with_tail(self, report: Report) -> Bool {
+  greater = extreme_evaluations(comparison_for(:greater, report))
+  less = extreme_evaluations(comparison_for(:less, report))
+  smaller: Tail = if less < greater { :less } else { :greater }
+  report.tail == (if @tail == :two_sided { smaller } else { @tail })
+}
+
+// The p-value is that tail's share of the evaluations that weren't rejected. Failures raise the
+// top, whether they're the rule's or the statistic's.
+spec fn Plan.agrees_with_p_value(self, report: Report) -> Bool {
+  extreme = extreme_evaluations(comparison_for(report.tail, report))
+  kept = evaluate.calls.size - rejected_evaluations()
+  report.tally.more_extreme + report.tally.tied == extreme
+    and report.p_value.low == @reported(F64(extreme) / F64(kept))
+    and report.p_value.high == @reported(F64(extreme + failed_evaluations()) / F64(kept))
 }
 
 spec fn doubled(probability: F64) -> F64 { min(2.0 * probability, 1.0) }

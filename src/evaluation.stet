@@ -100,6 +100,14 @@ pub spec fn extreme_evaluations(comparison: Comparison) -> Int {
   evaluate.calls.count(call => call.result is some(outcome) and outcome.is_extreme(comparison))
 }
 
+// True if the caller's check has said stop.
+pub spec fn has_said_stop() -> Bool { is_told_to_stop returned true }
+
+// True if the check has said go on once for each evaluation, and has said nothing else.
+spec fn has_only_gone_on() -> Bool {
+  not has_said_stop() and is_told_to_stop.calls.size == evaluate.calls.size
+}
+
 // True if the counts have the real assignment, and each evaluation since. A tally of :greater also
 // has to count :less from its other end, since a two-sided test reads it both ways.
 spec fn is_up_to_date(counts: Counts, comparison: Comparison) -> Bool {
@@ -146,12 +154,26 @@ pub fn tally_all(
 
   claim if result is some(counts) { is_up_to_date(counts, comparison) }
 
+  // The check is asked before each evaluation, until it says stop.
+  claim before evaluate(_, _, _) {
+    not has_said_stop() and is_told_to_stop.calls.size == evaluate.calls.size + 1
+  }
+
+  claim before is_told_to_stop(tried, _) {
+    has_only_gone_on()
+      and tried == evaluate.calls.size
+      and tried < allowed_assignments(design.real).size - 1
+  }
+
+  claim (result is none) == has_said_stop()
+  claim is_told_to_stop.calls.size == evaluate.calls.size + Int(has_said_stop())
+
   var counts = Counts {}, assignment = design.real.first()
   proof first_position(design.real, assignment)
   loop {
     invariant evaluate.calls.size + Int(comes_before(design.real, assignment))
       == position(design.real, assignment)
-    invariant is_up_to_date(counts, comparison)
+    invariant is_up_to_date(counts, comparison) and has_only_gone_on()
     invariant has_same_counts(assignment, design.real)
     invariant every other: Assignment {
       if has_same_counts(other, design.real) and other != design.real {
@@ -204,9 +226,25 @@ pub fn tally_sample(
   claim result.1
     == (evaluate.calls.size < draw_limit and evaluate.calls.size - result.0.rejected < samples)
 
+  // The check is asked before each draw, until it says stop.
+  claim before evaluate(_, _, _) {
+    not has_said_stop() and is_told_to_stop.calls.size == evaluate.calls.size + 1
+  }
+
+  claim before is_told_to_stop(tried, _) {
+    has_only_gone_on()
+      and tried == evaluate.calls.size
+      and tried < draw_limit
+      and tried - rejected_evaluations() < samples
+  }
+
+  claim result.1 == has_said_stop()
+  claim is_told_to_stop.calls.size == evaluate.calls.size + Int(has_said_stop())
+
   var counts = Counts {}, assignment = copy design.real, rng = random.new(seed), drawn = 0
   while drawn < draw_limit and drawn - counts.rejected < samples {
     invariant is_up_to_date(counts, comparison) and evaluate.calls.size == drawn
+    invariant has_only_gone_on()
     invariant has_same_counts(assignment, design.real)
 
     if is_told_to_stop(drawn, should_stop) { return (counts, true) }
