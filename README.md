@@ -144,8 +144,67 @@ int main(void) {
 
 **A sampled test** makes the draws that its seed gives with no rule, until `samples` of them haven't been rejected, or it has made `draw_limit` draws. That limit can't be less than `samples`, even for an exact test. If a rule accepts a tenth of the assignments, expect about ten draws for each sample, and allow more. If the draws run out, `fell_short` is true, and the p-value and the interval are those of the samples that there are. With none, p is 1.
 
+## A test with a deadline
+To end a long test early and keep what it has, give it a stop check. This one stops after half an hour, or at Ctrl-C.
+```c
+#include <inttypes.h>
+#include <signal.h>
+#include <stdio.h>
+#include <time.h>
+#include "randtest.h"
+
+static volatile sig_atomic_t was_interrupted;
+
+static void note_interrupt(int number) { was_interrupted = number; }
+
+// Returns true to stop, or false to go on. It looks at the time, and never at the results.
+static bool is_out_of_time(void *deadline, int64_t tried) {
+  if (tried % 25000 == 0) printf("%" PRId64 " tried\n", tried);
+  return was_interrupted || time(NULL) >= *(time_t *)deadline;
+}
+
+// This stands for a slow model fit.
+static double treated_total(void *context, randtest_IntSlice labels) {
+  const double *outcomes = context;
+  double total = 0;
+  for (size_t i = 0; i < labels.size; i++) total += labels.data[i] * outcomes[i];
+  return total;
+}
+
+int main(void) {
+  int64_t labels[] = {1, 0, 0, 1, 1, 0, 0, 1, 0, 1};
+  double outcomes[] = {4, 2, 3, 7, 8, 6, 7, 11, 9, 13};
+  randtest_Trial trial = {.labels = {labels, 10}};
+  randtest_DesignOrDesignProblem design = randtest_Design_new(&trial);
+  if (design.kind != randtest_DesignOrDesignProblem_ok) return 1;
+
+  // With no exact_limit this is sampled, so it has a report whenever it's stopped.
+  randtest_Plan plan = {.samples = 99999, .seed = 1, .confidence = 0.99};
+  time_t deadline = time(NULL) + 30 * 60;
+  signal(SIGINT, note_interrupt);
+  randtest_StoppableReportOrTestProblem result =
+      randtest_run_stoppable(&design.ok, &plan, treated_total, outcomes, is_out_of_time, &deadline);
+  randtest_drop_Design(&design.ok);
+  if (result.kind != randtest_StoppableReportOrTestProblem_ok) return 1;
+
+  randtest_Report report = result.ok.report;
+  if (result.ok.was_stopped) puts("It was stopped, so there are fewer samples than planned.");
+  printf("p = %.2f from %" PRId64 " samples\n", report.p_value.high,
+         randtest_Tally_total(&report.tally) - 1);  // p = 0.18 from 99999 samples
+}
+```
+For a trial with a rule, call `randtest_run_constrained_stoppable`. It takes the arguments of `randtest_run_constrained`, and then the check and its context.
+
+**The check** is asked once before each assignment or draw that follows the real one, and told how many of those have been tried, including any that a rule rejected or couldn't tell about. It can't interrupt your statistic, so leave time for one more fit before the job's own limit. Once it says stop, your statistic, your rule and the check aren't called again. If it never does, the report is what it would be with no check.
+
+**A stopped sample** has `was_stopped` and `fell_short` set. Its tally, p-value and interval, and the numbers `rejected` and `undecided`, are those of the draws that it had tried. With no samples, p is 1. One that only ran out of draws has fallen short, but wasn't stopped.
+
+**A stopped exact test has no report,** and fails with `exact_test_stopped`. It takes the assignments in a fixed order, so those that it has tried aren't a fair sample, and their share could be far from the p-value. If you may have to stop, keep `exact_limit` to what you have time for, and give `samples` for a larger design.
+
+**The library can't check** that the decision to stop doesn't depend on the statistic's answers so far. If you stop because the result looks significant, or looks hopeless, the p-value and the interval can be wrong, with no warning. A deadline can depend on them too, if a fit takes much longer when its answer is extreme, or when it fails.
+
 ## What's proved
-These hold for every call that returns, whatever your statistic answers. The first list is for a test with no rule.
+These hold for every call that returns, whatever your statistic answers. The first list is for a test with no rule, and the first two are for one with no stop check.
 - **The design** has just the trial's clusters, blocks and strata, with their real labels. A trial is never tested without a column that it names. It's refused just when it's empty, a column is named but empty or given but not named, a column has the wrong size, or a cluster has more than one label, block or stratum.
 - **The count** is the number of assignments that keep each block's group counts, where a cluster counts as one. That goes for its text too, at any size.
 - **Your statistic** is called once for each evaluation and at no other time, and its answer is used unchanged. It gets the real labels first. After that it only gets the labels of an assignment that keeps those counts, with the same label for all the members of a cluster.
@@ -164,6 +223,13 @@ With a rule, whatever it answers:
 - **The p-value's bounds,** as fractions before they're rounded or doubled, contain the share that the report's tail would have had, whichever of the failed and undecided were really extreme, not extreme or rejected.
 - **Counting** is refused, before the rule is asked, just when the design is over the limit. Otherwise it asks about every allowed assignment once, and gives the true number of each answer.
 
+With a stop check, whatever it answers:
+- **Once you've said stop,** your statistic, your rule and your check aren't called again.
+- **Your check** is asked once before each assignment or draw that follows the real one, and told how many of those have been tried. It's asked at no other time, so not if the test is refused first or has nothing left to do.
+- **A sample that's stopped** always gets a report, which says that it was stopped and fell short. No other report says that it was stopped. With no rule, only a stopped sample falls short.
+- **An exact test that's stopped** fails with `exact_test_stopped`, so an exact report is always of every assignment.
+- **The rest** of what's proved about a test with a rule still holds, except that a stopped sample needn't have used every draw and a stopped exact test isn't finished. So a stopped sample's report is of just the draws that were tried. Those claims are on `run_constrained_stoppable`, which `run_stoppable` calls with a rule that accepts everything.
+
 The proofs stop at the C interface, and rely on the claims of Stet's own libraries for big integers and shuffling. They don't show that a call ends, or that it never panics.
 
 ## What's only tested
@@ -171,9 +237,10 @@ The proofs stop at the C interface, and rely on the claims of Stet's own librari
 - The Clopper-Pearson limits, against 60-digit references, and that they rise with the number of hits. So it's only tested that an interval covers the exact answer as often as it says, even when a two-sided sample picks the wrong tail, and that one with failures contains whatever it would have been without them.
 - That a two-sided test calls your statistic on the same assignments as a one-sided one, and that with no effect, an exact p-value is small no more often than it should be.
 - That a sample with a rule makes the same draws as one without, favors no accepted assignment, and has an interval that covers the exact answer even if it fell short. Also that a two-sided p-value's bounds, and a sample's interval, contain what they would have been if the rule had decided everything.
+- That a stop check doesn't change the draws or their order, and so that a test that's never stopped has the very report that it would with no check. Also that a sample's interval covers the exact answer when it's stopped at random.
 - That memory doesn't grow with the number of assignments or draws.
 - How the floor of an interval is rounded for a design with 2^63 assignments or more.
-- How the tally divides the extreme results into `more_extreme` and `tied`, and which reason a refusal gives.
+- How the tally divides the extreme results into `more_extreme` and `tied`, and which reason a refusal gives, apart from `exact_test_stopped`.
 - The C interface, and sharing a design between threads.
 
 Some indexes, overflow, the tags in what C passes, and that the count's factors cancel to a whole number are checked at run time. A bad tag, such as an unknown `tail` or a rule's answer that's none of the three, or a lack of memory aborts the process, unless the call is inside `randtest_TRY`.

@@ -23,8 +23,13 @@ compile example hosts/c
 dist/example > dist/example.out
 diff hosts/c/example.expected dist/example.out
 
-# This caller is the one that README.md shows.
-sed -n '/^## A constrained trial/,/^```$/p' README.md | sed '1,/^```c$/d; $d' > dist/constrained.c
-compile constrained dist
-dist/constrained > dist/constrained.out
-diff hosts/c/constrained.expected dist/constrained.out
+# Runs the caller that README.md shows under a heading.
+run_from_readme() {
+  sed -n "/^## $2/,/^\`\`\`\$/p" README.md | sed '1,/^```c$/d; $d' > "dist/$1.c"
+  compile "$1" dist
+  "dist/$1" > "dist/$1.out"
+  diff "hosts/c/$1.expected" "dist/$1.out"
+}
+
+run_from_readme constrained 'A constrained trial'
+run_from_readme deadline 'A test with a deadline'
