@@ -144,6 +144,8 @@ pub proof fn room_for_both(real: Assignment, current: Assignment) {
     <= allowed_assignments(real).size
 
   is_not_before_itself(current)
+
+  // Each of the two has a place in the list.
   each_assignment_is_listed_once(real, current)
   each_assignment_is_listed_once(real, real)
 }
