@@ -204,35 +204,46 @@ For a trial with a rule, call `randtest_run_constrained_stoppable`. It takes the
 **The library can't check** that the decision to stop doesn't depend on the statistic's answers so far. If you stop because the result looks significant, or looks hopeless, the p-value and the interval can be wrong, with no warning. A deadline can depend on them too, if a fit takes much longer when its answer is extreme, or when it fails.
 
 ## What's proved
-These hold for every call that returns, whatever your statistic answers. The first list is for a test with no rule, and the first two are for one with no stop check.
+These hold for every call that returns, whatever your statistic, your rule and your check answer. The proofs stop at the C interface, and rely on the claims of Stet's own libraries for big integers and shuffling. They don't show that a call ends, or that it never panics.
+
+The rules share one gap: they're proved of your answers as the library records them. That it records each answer just as you gave it is only tested.
+
+### A test with no rule or check
+An evaluation is one call of your statistic.
 - **The design** has just the trial's clusters, blocks and strata, with their real labels. A trial is never tested without a column that it names. It's refused just when it's empty, a column is named but empty or given but not named, a column has the wrong size, or a cluster has more than one label, block or stratum.
 - **The count** is the number of assignments that keep each block's group counts, where a cluster counts as one. That goes for its text too, at any size.
-- **Your statistic** is called once for each evaluation and at no other time, and its answer is used unchanged. It gets the real labels first. After that it only gets the labels of an assignment that keeps those counts, with the same label for all the members of a cluster.
-- **A plan** is refused, before any call, just when a count is negative, it has samples and a confidence that isn't between 0 and 1, its tolerance is negative or not finite, or the design is over `exact_limit` and there are no samples. Any other gets a report, unless the statistic fails on the real assignment.
-- **An exact test** is run just when the count is within `exact_limit`. It evaluates every allowed assignment and none twice, which is as many as the count. A sampled test evaluates the real one and `samples` more.
+- **Your statistic** gets the real labels first. After that it only gets labels that keep those counts, with the same label for all the members of a cluster. Each call is in the tally once.
+- **A plan** is refused, before any call, just when `exact_limit` or `samples` is negative, it has samples and a confidence that isn't between 0 and 1, its tolerance is negative or not finite, or the design is over `exact_limit` and there are no samples. Any other gets a report, unless the statistic fails on the real assignment.
+- **An exact test** is run just when the count is within `exact_limit`. It evaluates every allowed assignment once, which is as many as the count. A sampled test evaluates the real one and `samples` more.
+- **The tolerance** for ties is your plan's, or else the default above, which is 0 for an infinite result.
 - **The report's tail** is your plan's. In a two-sided test, it's whichever of `greater` and `less` has fewer evaluations that are at least as extreme, or `greater` if they have equally many.
-- **The p-value** is the share of the evaluations that were at least as extreme as the real result in that tail, with ties counted, and the tally has just that many as `more_extreme` or `tied`. The tolerance is your plan's, or else the default above, which is 0 for an infinite result. Failed evaluations are all reported, stay in the denominator, and count toward `p_value.high`. A two-sided test doubles each end, up to 1. Both ends are more than 0 and at most 1.
-- **The confidence interval** is above 0 and at most 1, contains `p_value`, and equals it in an exact test. For a sample, the interval of the report's tail starts where it would if no failed evaluation had been extreme in that tail, and ends where it would if they all had. A two-sided test doubles each end, up to 1. The limits are worked out from the sample's counts and your plan's confidence, but that they're the right numbers is only tested.
+- **The p-value** is the share of the evaluations that were at least as extreme as the real result in that tail, counting ties. Those are the tally's `more_extreme` plus `tied`. A two-sided test doubles each end, up to 1. Both ends are more than 0 and at most 1.
+- **Failed evaluations** are all reported, stay in the denominator, and count as extreme in `p_value.high`.
+- **The confidence interval** is above 0 and at most 1, contains `p_value`, and equals it in an exact test.
+- **A sample's interval** is worked out from its tally and your plan's confidence. It starts where it would if no failed evaluation had been extreme in the report's tail, and ends where it would if they all had. A two-sided test doubles each end, up to 1. That its limits are the right numbers is only tested.
 
-With a rule, whatever it answers:
-- **Your rule** only gets the labels of an assignment that keeps the design, and gets the real ones first. An exact test, which is run just when the whole count is within `exact_limit`, asks it about every such assignment once.
+### With a rule
+- **Your rule** gets the real labels first, and only ever gets labels that keep the design. An exact test, which is run just when the design's whole count is within `exact_limit`, asks it about every allowed assignment once.
 - **Your statistic** is called once each time the rule accepts, with those same labels, and at no other time.
 - **A plan** is refused, before either is called, just when it would be with no rule or the draw limit is below `samples`. Any other gets a report, unless the rule doesn't accept the real assignment or the statistic fails on it.
-- **A sample** makes no draw past the limit, or once it has its samples, which are the draws that weren't rejected. It says that it fell short just when it has fewer than you asked for, and then it has used every draw. An exact test never falls short.
-- **The report** has the true numbers of rejected and undecided answers. Its tail, tolerance, p-value and interval are as above, with the rejected left out and the undecided counted as failed. So the p-value is never zero, and the interval is worked out from the samples that there are.
-- **The p-value's bounds,** as fractions before they're rounded or doubled, contain the share that the report's tail would have had, whichever of the failed and undecided were really extreme, not extreme or rejected.
-- **Counting** is refused, before the rule is asked, just when the design is over the limit. Otherwise it asks about every allowed assignment once, and gives the true number of each answer.
+- **A sampled test** draws until `samples` of its draws haven't been rejected, or it reaches the draw limit. It says that it fell short just when it has fewer samples than you asked for. An exact test never falls short.
+- **The report** counts every rejected and undecided answer. Its tolerance, tail, p-value and interval are as above, with the rejected left out and the undecided counted as failed. So the p-value is never zero, and the interval is that of the samples that there are.
+- **The p-value's bounds** contain the share in the report's tail, whether each failed or undecided assignment was really extreme, not extreme or rejected. That's proved of the assignments that were tried, before the bounds are rounded or doubled.
+- **Counting** is refused, before the rule is asked, just when the design is over the limit. Otherwise it asks about every allowed assignment once, and counts each answer as accepted, rejected or undecided.
 
-With a stop check, whatever it answers:
+### With a check, whether or not there's a rule
 - **Once you've said stop,** your statistic, your rule and your check aren't called again.
-- **Your check** is asked once before each assignment or draw that follows the real one, and told how many of those have been tried. It's asked at no other time, so not if the test is refused first or has nothing left to do.
-- **A sample that's stopped** always gets a report, which says that it was stopped and fell short. No other report says that it was stopped. With no rule, only a stopped sample falls short.
-- **An exact test that's stopped** fails with `exact_test_stopped`, so an exact report is always of every assignment.
-- **The rest** of what's proved about a test with a rule still holds, except that a stopped sample needn't have used every draw and a stopped exact test isn't finished. So a stopped sample's report is of just the draws that were tried. Those claims are on `run_constrained_stoppable`, which `run_stoppable` calls with a rule that accepts everything.
+- **A sample that's stopped** always gets a report, which says that it was stopped and fell short. No other report says that it was stopped. With no rule, no other says that it fell short.
+- **An exact test that's stopped** fails with `exact_test_stopped`.
+- **The tolerance, the tail and the p-value** are worked out as above, from just the assignments that were tried.
 
-The proofs stop at the C interface, and rely on the claims of Stet's own libraries for big integers and shuffling. They don't show that a call ends, or that it never panics.
+### With both a rule and a check
+These apply to a check with no rule too, but there they're only tested.
+- **Your check** is asked once before each assignment or draw that follows the real one. It's asked at no other time, so not if the test is refused first or has nothing left to do.
+- **Everything under "With a rule"** still holds, except that a stop ends the test early. So an exact report is always of every assignment, and a stopped sample's interval is that of the draws that were tried.
 
 ## What's only tested
+- That your answers are recorded unchanged, and that your check is told the right number tried. Those are proved of the small functions that call yours, but not of a whole test.
 - That sampling is fair: it favors no assignment, each draw is independent of those before it, blocks are independent of each other, and one draw mixes a block of up to a million. These are statistical tests, so a small enough bias would pass. Also that a seed repeats its draws.
 - The Clopper-Pearson limits, against 60-digit references, and that they rise with the number of hits. So it's only tested that an interval covers the exact answer as often as it says, even when a two-sided sample picks the wrong tail, and that one with failures contains whatever it would have been without them.
 - That a two-sided test calls your statistic on the same assignments as a one-sided one, and that with no effect, an exact p-value is small no more often than it should be.
