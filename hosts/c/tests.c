@@ -218,6 +218,37 @@ static void a_plan_can_ask_for_distance_from_zero(void) {
   assert(fabs(sampled.confidence_interval.high - 0.0396) < 5e-5);
 }
 
+// Tests README.md's ten outcomes in tenths, each stored as `store` gives it.
+static void expect_ten_outcomes(double (*store)(int tenths), double ties_within, int more_extreme,
+                                int tied, int less_extreme) {
+  const int tenths[10] = {61, 66, 61, 62, 66, 68, 69, 69, 63, 69};
+  double outcomes[10];
+  for (int i = 0; i < 10; i++) outcomes[i] = store(tenths[i]);
+
+  randtest_Design design =
+      design_of((randtest_Trial){.labels = COLUMN(0, 0, 0, 0, 0, 1, 1, 1, 1, 1)});
+  randtest_Plan plan = {.exact_limit = 252, .ties_within = ties_within};
+  randtest_ReportOrTestProblem result = randtest_run(&design, &plan, difference_in_means, outcomes);
+  assert(result.kind == randtest_ReportOrTestProblem_ok);
+  expect_tally(result.ok.tally, more_extreme, tied, less_extreme);
+  assert(result.ok.p_value.high == 2.0 * (more_extreme + tied) / 252);
+  randtest_drop_Design(&design);
+}
+
+static double as_whole_number(int tenths) { return tenths; }
+static double as_double(int tenths) { return tenths / 10.0; }
+static double as_float(int tenths) { return (float)as_double(tenths); }
+static double as_float_plus_130(int tenths) { return as_float(tenths + 1300); }
+
+static void single_precision_needs_a_tolerance_that_suits_the_outcomes(void) {
+  expect_ten_outcomes(as_whole_number, 0, 3, 4, 245);
+  expect_ten_outcomes(as_double, 0, 3, 4, 245);
+  expect_ten_outcomes(as_float, 0, 3, 1, 248);
+  expect_ten_outcomes(as_float, 1e-6, 3, 4, 245);
+  expect_ten_outcomes(as_float_plus_130, 1e-6, 6, 1, 245);
+  expect_ten_outcomes(as_float_plus_130, 0.001, 3, 4, 245);
+}
+
 // The claims start from the plan as Stet sees it, so this checks that it's the one that C wrote.
 static void a_tolerance_of_any_size_is_used_as_written(void) {
   randtest_Design design = tea_tasting();
@@ -585,6 +616,7 @@ int main(void) {
   a_tolerance_keeps_ties_that_rounding_splits();
   the_default_is_twice_the_smaller_tail();
   a_plan_can_ask_for_distance_from_zero();
+  single_precision_needs_a_tolerance_that_suits_the_outcomes();
   a_tolerance_of_any_size_is_used_as_written();
   threads_that_share_a_design_get_the_same_sample();
   a_million_participants_are_counted_and_sampled();
