@@ -59,8 +59,11 @@ Name each of those three that the trial used, as well as giving it with its size
 **Ties.** Results within 1e-10 × max(1, |real result|) of the real one are ties. The library can't tell a tiny result from rounding noise, so that default can be wrong either way, with no warning:
 - It's too wide for a statistic on a tiny scale. Outcomes of 1 to 10, with the top five treated, give p = 0.0079 for a difference in means. Multiplied by 1e-12, they all tie, and give p = 1.
 - It's too narrow for one with more numerical error, as an iterative model fit or a small difference between large numbers may have. Ten outcomes in tenths that give p = 0.143 give 0.079 once a million is added to each, since rounding then splits their ties.
+- It's too narrow for ordinary outcomes in single precision (`float`). Controls of 6.1, 6.6, 6.1, 6.2 and 6.6, and treated of 6.8, 6.9, 6.9, 6.3 and 6.9, give an exact two-sided p of 0.056 for a difference in means. Stored as floats they give 0.032, even if they're summed in double.
 
-For those, give the plan another tolerance, such as `.ties_within = 1e-6`. There 0 means the default, so use `DBL_MIN` to allow for no rounding.
+So keep outcomes in `double` from the start, or as whole numbers, such as tenths. Converting a float to a double doesn't undo its rounding.
+
+Otherwise set the plan's `ties_within` above the rounding error and below the smallest real difference in the statistic. **No one tolerance suits all data.** With floats, rounding can part two equal differences in means by up to 2.4e-7 times the largest outcome, and for those ten the smallest real difference is 0.04. A tolerance of 1e-6 happens to restore their ties, but with 130 added to each outcome it splits them too, and 0.001 restores them. A `ties_within` of 0 means the default, so use `DBL_MIN` to allow for no rounding.
 
 **The report.**
 
@@ -249,6 +252,7 @@ These apply to a check with no rule too, but there they're only tested.
 - That a two-sided test calls your statistic on the same assignments as a one-sided one, and that with no effect, an exact p-value is small no more often than it should be.
 - That a sample with a rule makes the same draws as one without, favors no accepted assignment, and has an interval that covers the exact answer even if it fell short. Also that a two-sided p-value's bounds, and a sample's interval, contain what they would have been if the rule had decided everything.
 - That a stop check doesn't change the draws or their order, and so that a test that's never stopped has the very report that it would with no check. Also that a sample's interval covers the exact answer when it's stopped at random.
+- That the remedies for single precision keep the ties of a difference in means.
 - That memory doesn't grow with the number of assignments or draws.
 - How the floor of an interval is rounded for a design with 2^63 assignments or more.
 - How the tally divides the extreme results into `more_extreme` and `tied`, and which reason a refusal gives, apart from `exact_test_stopped`.

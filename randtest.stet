@@ -29,7 +29,8 @@ pub data Plan {
   confidence: F64 = 0.99,
   // The tie tolerance: a statistic that's within this distance of the real result ties with it. If
   // this is 0, it's 1e-10 * max(1, |real result|), so set it if your statistic's whole range is
-  // tiny. To allow for no rounding, use DBL_MIN.
+  // tiny, or your outcomes were ever in single precision. It should be above the rounding error and
+  // below the smallest real difference in the statistic. To allow for no rounding, use DBL_MIN.
   ties_within: F64 = 0.0,
 }
 
