@@ -101,6 +101,8 @@ pub type TestProblem =
   // A stop check ended an exact test. That takes the assignments in a fixed order, so those that it
   // had tried aren't a fair sample, and give no p-value.
   | exact_test_stopped
+  // The design allows no assignment but the real one, so there's nothing to compare that with.
+  | only_one_assignment
 
 // Describes the problem in English.
 export fn TestProblem.message(self) -> Text {
@@ -114,6 +116,8 @@ export fn TestProblem.message(self) -> Text {
     :real_assignment_rejected => "the rule rejects the real assignment"
     :real_assignment_undecided => "the rule can't tell about the real assignment"
     :exact_test_stopped => "an exact test that's stopped has no p-value"
+    :only_one_assignment =>
+      "the design allows only the real assignment, so check the labels, strata, blocks and clusters"
   }
 }
 

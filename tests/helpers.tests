@@ -25,11 +25,15 @@ pub fn difference_in_means(outcomes: [Int], labels: [Int]) -> F64 {
 }
 
 // The trial of hosts/c/example.c.
+pub const arms = [1, 1, 1, 0, 0, 1, 0, 0, 1, 1, 0, 0, 0, 0, 1, 1, 1, 0, 1, 1, 0, 0, 1, 1]
+pub const regions = [1, 1, 1, 1, 1, 1, 1, 1, 1, 1, 1, 1, 2, 2, 2, 2, 2, 2, 2, 2, 2, 2, 2, 2]
+pub const practices = [1, 1, 1, 2, 2, 3, 4, 4, 5, 5, 6, 6, 7, 7, 8, 8, 8, 9, 10, 10, 11, 11, 12, 12]
+
 pub fn twelve_practices() -> Design {
   Design.new(Trial {
-    labels: [1, 1, 1, 0, 0, 1, 0, 0, 1, 1, 0, 0, 0, 0, 1, 1, 1, 0, 1, 1, 0, 0, 1, 1],
-    strata: List.filled_by(24, i => 1 + i / 12),
-    clusters: [1, 1, 1, 2, 2, 3, 4, 4, 5, 5, 6, 6, 7, 7, 8, 8, 8, 9, 10, 10, 11, 11, 12, 12],
+    labels: arms,
+    strata: regions,
+    clusters: practices,
     uses_strata: true,
     uses_clusters: true,
   })

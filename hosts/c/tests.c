@@ -543,6 +543,35 @@ static void a_stopped_exact_test_has_no_report(void) {
   randtest_drop_Design(&design);
 }
 
+static void practices_given_as_blocks_get_no_p_value(void) {
+  randtest_Design design = design_of((randtest_Trial){
+      .labels = {arm, PATIENTS},
+      .uses_strata = true, .strata = {region, PATIENTS},
+      .uses_blocks = true, .blocks = {practice, PATIENTS},
+  });
+  randtest_Plan plan = {.samples = 9999, .confidence = 0.99};
+  int calls = 0;
+  randtest_ReportOrTestProblem result = randtest_run(&design, &plan, fails_for_tenth, &calls);
+  assert(result.kind == randtest_ReportOrTestProblem_failed && calls == 0);
+  assert(result.failed == randtest_TestProblem_only_one_assignment);
+  expect_text(randtest_TestProblem_message(result.failed),
+              "the design allows only the real assignment, so check the labels, strata, blocks and "
+              "clusters");
+  randtest_drop_Design(&design);
+}
+
+// A caller may have stored these, so a new reason goes at the end.
+static void reasons_keep_their_numbers(void) {
+  const randtest_TestProblem reasons[] = {
+      randtest_TestProblem_negative_count,           randtest_TestProblem_bad_confidence,
+      randtest_TestProblem_bad_tie_tolerance,        randtest_TestProblem_too_many_assignments,
+      randtest_TestProblem_real_evaluation_failed,   randtest_TestProblem_draw_limit_too_low,
+      randtest_TestProblem_real_assignment_rejected, randtest_TestProblem_real_assignment_undecided,
+      randtest_TestProblem_exact_test_stopped,       randtest_TestProblem_only_one_assignment,
+  };
+  for (size_t i = 0; i < sizeof reasons / sizeof *reasons; i++) assert(reasons[i] == i);
+}
+
 static volatile sig_atomic_t caught_signal;
 
 static void catch_signal(int number) { caught_signal = number; }
@@ -627,6 +656,8 @@ int main(void) {
   memory_does_not_grow_with_assignments_or_draws();
   a_check_has_its_own_context_beside_a_rule();
   a_stopped_exact_test_has_no_report();
+  practices_given_as_blocks_get_no_p_value();
+  reasons_keep_their_numbers();
   an_interrupt_keeps_the_evaluation_that_was_under_way();
   a_check_stops_only_its_own_thread();
   puts("The C tests passed.");
