@@ -224,14 +224,16 @@ export fn run(design: Design, plan: Plan, statistic: fn([Label]) -> F64) -> Repo
       and result.confidence_interval.high == plan.reported(max(high, share.high))
   }
 
-  // A usable plan gets a report, unless the real assignment's evaluation fails. Any other is
-  // refused before the statistic is called.
+  // A usable plan gets a report, if there's another assignment to compare the real one with, unless
+  // the real one's evaluation fails. Any other test is refused before the statistic is called.
   spec is_usable = plan.is_valid() and (is_exact or plan.samples > 0)
-  claim if is_usable {
+  spec has_others = design.allows_another_assignment()
+  claim if is_usable and has_others {
     succeeds or (evaluate.calls.size == 1 and failed_evaluations() == 1)
   }
 
-  claim if not is_usable { fails and evaluate never called }
+  claim if not (is_usable and has_others) { fails and evaluate never called }
+  claim (fails :only_one_assignment) == (is_usable and not has_others)
 
   run_constrained(design, plan, plan.samples, _ => :accept, statistic).report
 }
@@ -341,14 +343,17 @@ export fn run_constrained(
       and result.report.confidence_interval.high == plan.reported(max(high, tally.share().high))
   }
 
-  // A usable plan gets a report, unless the real assignment is rejected or its evaluation fails.
-  // Any other is refused before the rule or the statistic is called.
+  // A usable plan gets a report, if the design allows another assignment, unless the real one is
+  // rejected or its evaluation fails. Any other test is refused before the rule or the statistic is
+  // called.
   spec is_usable = plan.is_valid() and (is_exact or plan.samples > 0) and draw_limit >= plan.samples
-  claim if is_usable {
+  spec has_others = design.allows_another_assignment()
+  claim if is_usable and has_others {
     succeeds or (evaluate.calls.size == 1 and rejected_evaluations() + failed_evaluations() == 1)
   }
 
-  claim if not is_usable { fails and evaluate never called }
+  claim if not (is_usable and has_others) { fails and evaluate never called }
+  claim (fails :only_one_assignment) == (is_usable and not has_others)
 
   StoppableReport { report, rejected, undecided, fell_short, .. } =
     run_constrained_stoppable(design, plan, draw_limit, rule, statistic, _ => false)
@@ -386,6 +391,15 @@ export fn run_stoppable(
   claim if succeeds { plan.agrees_with_tolerance(result.report) }
   claim if succeeds { plan.agrees_with_tail(result.report) }
   claim if succeeds { plan.agrees_with_p_value(result.report) }
+
+  // A design with nothing to compare is refused before anything of the caller's is called.
+  spec is_usable = plan.is_valid() and (is_exact or plan.samples > 0)
+  spec has_others = design.allows_another_assignment()
+  claim if not has_others {
+    fails and evaluate never called and is_told_to_stop never called
+  }
+
+  claim (fails :only_one_assignment) == (is_usable and not has_others)
 
   run_constrained_stoppable(design, plan, plan.samples, _ => :accept, statistic, should_stop)
 }
@@ -517,14 +531,17 @@ export fn run_constrained_stoppable(
       and result.report.confidence_interval.high == plan.reported(max(high, tally.share().high))
   }
 
-  // A usable plan that isn't stopped gets a report, unless the real assignment is rejected or its
-  // evaluation fails. Any other plan is refused before anything of the caller's is called.
+  // A usable plan that isn't stopped gets a report, if the design allows another assignment, unless
+  // the real one is rejected or its evaluation fails. Any other test is refused before anything of
+  // the caller's is called.
   spec is_usable = plan.is_valid() and (is_exact or plan.samples > 0) and draw_limit >= plan.samples
-  claim if is_usable and not has_said_stop() {
+  spec has_others = design.allows_another_assignment()
+  claim if is_usable and has_others and not has_said_stop() {
     succeeds or (evaluate.calls.size == 1 and rejected_evaluations() + failed_evaluations() == 1)
   }
 
-  claim if not is_usable { fails and evaluate never called }
+  claim if not (is_usable and has_others) { fails and evaluate never called }
+  claim (fails :only_one_assignment) == (is_usable and not has_others)
 
   plan.validate()
   method = plan.method_for(design.count()) else fail :too_many_assignments

@@ -113,6 +113,11 @@ pub spec fn Design.has_labels(self, assignment: Assignment, labels: [Label]) -> 
   labels.size == @units.size and gives_labels(assignment.blocks, @units, labels)
 }
 
+// True if the trial could have been assigned in some other way than it was.
+pub spec fn Design.allows_another_assignment(self) -> Bool {
+  any other: Assignment { has_same_counts(other, @real) and other != @real }
+}
+
 spec fn has_no_empty_unit(blocks: [List<Label>], units: [Unit]) -> Bool {
   every block in 0..blocks.size {
     every position in 0..blocks[block].size {

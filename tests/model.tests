@@ -565,6 +565,24 @@ test "wherever an exact test is stopped, it ends at once with no report" (seed: 
   }
 }
 
+test "a design is refused for having one assignment just when the model finds no other" (
+  seed: u64,
+) {
+  people = make_people(seed)
+  allowed = all_allowed(people)
+  expect design_of(people).count() == allowed.size
+
+  rule = make_rule(people, seed, each([Answer.reject], [:accept]))
+  plan = Plan { exact_limit: each(0, 1000), samples: 12, seed }
+  _ = run_with_check(people, plan, 12, rule, -1) catch TestProblem(refusal) {
+    expect refusal == :only_one_assignment and allowed.size == 1
+    expect Diary.take_calls().is_empty()
+    return
+  }
+
+  expect allowed.size > 1
+}
+
 test "90% intervals cover the exact p-value in at least 90% of runs that are stopped at random" {
   tail = each(Tail.all)
   var covered = 0
