@@ -16,6 +16,7 @@
 10. An assignment that my rule rejects never counts toward the p-value.
 11. Once I've said stop, my statistic, my rule and my check aren't called again.
 12. A test that I never stop reports just what it would with no check.
+13. A design that allows only one assignment never gets a p-value, and no other design is refused for that reason.
 
 Rules 3 to 6, 9 and 10 hold for every tail. For a sample that's stopped, rule 6 needs the decision to stop not to depend on the statistic's answers.
 
@@ -30,6 +31,8 @@ Rules 3 to 6, 9 and 10 hold for every tail. For a sample that's stopped, rule 6 
 - The statistic and the rule run in the processor's default floating-point mode, whatever the caller had set. So on x86-64, doubles round to nearest, keep subnormals and don't trap.
 - The first call of the rule, and of the statistic, is for the real assignment. Unless the rule accepts it, the test is refused with `real_assignment_rejected` or `real_assignment_undecided`, and the statistic isn't called. A plan that's refused makes no call of either.
 - A draw limit below `samples` is refused with `draw_limit_too_low`, even for an exact test, and so is a negative one with no samples. Any other fault in the plan comes first, including `too_many_assignments`.
+- Every test of a design that allows only one assignment is refused with `only_one_assignment`. That comes after any fault in the plan or the draw limit, and before any call of the statistic, the rule or the check. It goes by the design's whole count, however few a rule accepts. Such a design can still be made and counted.
+- A reason for a refusal keeps its number in C, so a new one goes last.
 - A design with more assignments than `exact_limit` is refused if `samples` is 0. That limit, and an interval's floor, go by the design's whole count, however few a rule accepts.
 - Counting what a rule accepts is refused if the design has more assignments than the limit, so always if that's 0 or negative. The rule needn't accept the real assignment, and isn't asked about it first.
 - Samples are drawn with replacement, so one may repeat or be the real assignment. The draws depend on the seed and on the order of the rows, and not on a rule or a stop check.
@@ -39,5 +42,5 @@ Rules 3 to 6, 9 and 10 hold for every tail. For a sample that's stopped, rule 6 
 - An exact test that's stopped has no report, and fails with `exact_test_stopped`.
 - A test falls short only if it's sampled and has fewer samples than the plan asks for. Its p-value and interval are those of the samples that it has. With none, p is 1 and the interval ends at 1.
 - Block ids are local to a stratum, but a cluster id means one cluster in the whole trial. In a trial with clusters, someone who was randomized alone needs an id of their own.
-- A block whose units all have one label is accepted, and never changes.
+- A block whose units all have one label never changes, and is fine so long as another block can.
 - An interval's low end is raised to 1 / (number of assignments), the least that an exact p-value can be. That's rounded down for a count of 2^63 or more, but never below 2.2e-308. The interval is then stretched, if need be, to contain `p_value`. A two-sided test doubles it after that.

@@ -47,6 +47,8 @@ int main(void) {
 
 Name each of those three that the trial used, as well as giving it with its size: `.uses_clusters = true, .clusters = {clusters, 8}`. A trial is refused if it names a column that's empty, or gives one that it doesn't name. A column that's neither named nor given can't be noticed, and the test runs as if the trial had none. C makes a missing size 0, so `.clusters = {clusters}` counts as not given.
 
+If every block has just one label, as when clusters are given as blocks, the design allows only the real assignment, and there's nothing to compare it with. You can make and count such a design, but every test of it is refused with `only_one_assignment`. `randtest_TestProblem_message` puts any test's refusal into words.
+
 **The tail.** Choose it before you see the result.
 
 | `tail` | When to use it |
@@ -141,7 +143,7 @@ int main(void) {
 
 **The library can't check** that the rule is the one that was really used, that it reads no outcomes, or that it always answers alike for the same labels. If any of those is false, the p-value can be wrong, with no warning. A rule such as "the best-balanced tenth" needs the score and the cutoff that the randomization used. Minimization and biased coins are still unsupported, since they make some assignments likelier than others, which a rule can't say.
 
-**Counting** needs no outcomes, and the rule needn't accept the labels that the design was made from. A design with more assignments than the limit is refused. With 40 accepted, an exact p-value can't be under 1/40, or 2/40 if it's two-sided, so this trial could only just reach 0.05. Ties and undecided assignments raise that.
+**Counting** needs no outcomes, and the rule needn't accept the labels that the design was made from. A design with more assignments than the limit is refused. With 40 accepted, an exact p-value can't be under 1/40, or 2/40 if it's two-sided, so this trial could only just reach 0.05. Ties and undecided assignments raise that. A rule that accepts only the real assignment isn't refused, and gives p = 1.
 
 **An exact test** asks the rule about every assignment, so `exact_limit` applies to the design's whole count, which here is 252.
 
@@ -211,12 +213,15 @@ These hold for every call that returns, whatever your statistic, your rule and y
 
 The rules share one gap: they're proved of your answers as the library records them. That it records each answer just as you gave it is only tested.
 
+### Every test
+- **A design that allows only the real assignment** never gets a p-value, and your statistic, your rule and your check aren't called. A test is refused with `only_one_assignment` just when the design allows no other and there's no fault in the plan or the draw limit.
+
 ### A test with no rule or check
 An evaluation is one call of your statistic.
 - **The design** has just the trial's clusters, blocks and strata, with their real labels. A trial is never tested without a column that it names. It's refused just when it's empty, a column is named but empty or given but not named, a column has the wrong size, or a cluster has more than one label, block or stratum.
 - **The count** is the number of assignments that keep each block's group counts, where a cluster counts as one. That goes for its text too, at any size.
 - **Your statistic** gets the real labels first. After that it only gets labels that keep those counts, with the same label for all the members of a cluster. Each call is in the tally once.
-- **A plan** is refused, before any call, just when `exact_limit` or `samples` is negative, it has samples and a confidence that isn't between 0 and 1, its tolerance is negative or not finite, or the design is over `exact_limit` and there are no samples. Any other gets a report, unless the statistic fails on the real assignment.
+- **A plan** is at fault, and refused before any call, just when `exact_limit` or `samples` is negative, it has samples and a confidence that isn't between 0 and 1, its tolerance is negative or not finite, or the design is over `exact_limit` and there are no samples. Any other gets a report, unless the design allows only the real assignment or the statistic fails on it.
 - **An exact test** is run just when the count is within `exact_limit`. It evaluates every allowed assignment once, which is as many as the count. A sampled test evaluates the real one and `samples` more.
 - **The tolerance** for ties is your plan's, or else the default above, which is 0 for an infinite result.
 - **The report's tail** is your plan's. In a two-sided test, it's whichever of `greater` and `less` has fewer evaluations that are at least as extreme, or `greater` if they have equally many.
@@ -228,7 +233,7 @@ An evaluation is one call of your statistic.
 ### With a rule
 - **Your rule** gets the real labels first, and only ever gets labels that keep the design. An exact test, which is run just when the design's whole count is within `exact_limit`, asks it about every allowed assignment once.
 - **Your statistic** is called once each time the rule accepts, with those same labels, and at no other time.
-- **A plan** is refused, before either is called, just when it would be with no rule or the draw limit is below `samples`. Any other gets a report, unless the rule doesn't accept the real assignment or the statistic fails on it.
+- **A plan** is at fault, and refused before either is called, just when it would be with no rule or the draw limit is below `samples`. Any other gets a report, unless the design allows only the real assignment, the rule doesn't accept that one, or the statistic fails on it.
 - **A sampled test** draws until `samples` of its draws haven't been rejected, or it reaches the draw limit. It says that it fell short just when it has fewer samples than you asked for. An exact test never falls short.
 - **The report** counts every rejected and undecided answer. Its tolerance, tail, p-value and interval are as above, with the rejected left out and the undecided counted as failed. So the p-value is never zero, and the interval is that of the samples that there are.
 - **The p-value's bounds** contain the share in the report's tail, whether each failed or undecided assignment was really extreme, not extreme or rejected. That's proved of the assignments that were tried, before the bounds are rounded or doubled.
@@ -255,7 +260,7 @@ These apply to a check with no rule too, but there they're only tested.
 - That the remedies for single precision keep the ties of a difference in means.
 - That memory doesn't grow with the number of assignments or draws.
 - How the floor of an interval is rounded for a design with 2^63 assignments or more.
-- How the tally divides the extreme results into `more_extreme` and `tied`, and which reason a refusal gives, apart from `exact_test_stopped`.
+- How the tally divides the extreme results into `more_extreme` and `tied`, and which reason a refusal gives, apart from `only_one_assignment` and `exact_test_stopped`.
 - The C interface, and sharing a design between threads.
 
 Some indexes, overflow, the tags in what C passes, and that the count's factors cancel to a whole number are checked at run time. A bad tag, such as an unknown `tail` or a rule's answer that's none of the three, or a lack of memory aborts the process, unless the call is inside `randtest_TRY`.

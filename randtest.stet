@@ -3,7 +3,7 @@
 import ./src/acceptance { Answer }
 import ./src/assignment { Assignment, Label, has_same_counts }
 import ./src/binomial
-import ./src/design { Design }
+import ./src/design { Design, others_are_counted }
 import ./src/evaluation {
   evaluate, extreme_evaluations, failed_evaluations, has_said_stop, is_told_to_stop,
   rejected_evaluations, tally_all, tally_sample, undecided_evaluations,
@@ -546,6 +546,9 @@ export fn run_constrained_stoppable(
   plan.validate()
   method = plan.method_for(design.count()) else fail :too_many_assignments
   if draw_limit < plan.samples { fail :draw_limit_too_low }
+
+  proof others_are_counted(design)
+  if design.count() == 1 { fail :only_one_assignment }
 
   observed = match evaluate(design, design.real, rule, statistic) {
     :rejected => fail :real_assignment_rejected

@@ -3,7 +3,7 @@
 import big { Nat }
 import ./assignment { Assignment, Label, has_same_counts }
 import ./counting { count_assignments }
-import ./listing { allowed_assignments }
+import ./listing { allowed_assignments, each_assignment_is_listed_once }
 
 // A trial, as columns with one entry for each participant, in any order. Ids can be any numbers.
 // Give the columns that the trial used and name each of them, and leave the others empty.
@@ -236,6 +236,18 @@ pub proof fn labels_show_assignment(design: Design, a: Assignment, b: Assignment
   require has_same_counts(a, design.real), has_same_counts(b, design.real)
   require design.has_labels(a, labels), design.has_labels(b, labels)
   claim a == b
+}
+
+// The count is 1 just when the real assignment is the only one.
+pub proof fn others_are_counted(design: Design) {
+  claim design.allows_another_assignment() == (allowed_assignments(design.real).size != 1)
+
+  spec allowed = allowed_assignments(design.real)
+  prove every other: Assignment {
+    allowed.count_of(other) == Int(has_same_counts(other, design.real))
+  } by {
+    each_assignment_is_listed_once(design.real, other)
+  }
 }
 
 fn check_naming(column: Column, is_named: Bool, ids: [Int]) fails DesignProblem {

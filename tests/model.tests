@@ -1,7 +1,7 @@
 // Compares the library with a slow model, which tries every way to label the participants and
 // keeps those that the spec allows. The model calls nothing of the library's.
 
-import random
+import random { Rng }
 import /randtest {
   ConstrainedReport, Plan, Report, StoppableReport, TestProblem, run, run_constrained,
   run_constrained_stoppable, run_stoppable,
@@ -15,8 +15,8 @@ const arms = 3
 data Person { label: Int, stratum: Int, block: Int, cluster: Int, outcome: Int }
 
 // Makes up to six clusters of uneven sizes, with their members scattered through the list.
-fn make_people(seed: u64) -> List<Person> {
-  var rng = random.new(seed), people = List<Person>()
+fn draw_people(edit rng: Rng) -> List<Person> {
+  var people = List<Person>()
   (strata, blocks) = (rng.between(1, 2), rng.between(1, 2))
   for cluster in 0..rng.between(1, 6) {
     (label, stratum, block) = (rng.below(arms), rng.below(strata), rng.below(blocks))
@@ -27,6 +27,19 @@ fn make_people(seed: u64) -> List<Person> {
 
   rng.shuffle(edit people)
   people
+}
+
+// Makes a trial that can be tested, because one of its blocks has more than one label.
+fn make_people(seed: u64) -> List<Person> {
+  var rng = random.new(seed)
+  loop {
+    people = draw_people(edit rng)
+    if people.any(a => people.any(b => can_trade_labels(a, b))) { return people }
+  }
+}
+
+fn can_trade_labels(a: Person, b: Person) -> Bool {
+  a.stratum == b.stratum and a.block == b.block and a.label != b.label
 }
 
 fn design_of(people: [Person]) -> Design {
@@ -325,7 +338,8 @@ fn run_with_rule(people: [Person], plan: Plan, draw_limit: Int, rule: Rule) -> T
 }
 
 test "counting asks a rule about each assignment once, and adds up its answers" (seed: u64) {
-  people = make_people(seed)
+  var rng = random.new(seed)
+  people = draw_people(edit rng)
   allowed = all_allowed(people)
   var rule = make_rule(people, seed, Answer.all), asked = List<List<Int>>()
   rule[people.map(person => person.label)] = each(Answer.all)
@@ -568,7 +582,8 @@ test "wherever an exact test is stopped, it ends at once with no report" (seed: 
 test "a design is refused for having one assignment just when the model finds no other" (
   seed: u64,
 ) {
-  people = make_people(seed)
+  var rng = random.new(seed)
+  people = draw_people(edit rng)
   allowed = all_allowed(people)
   expect design_of(people).count() == allowed.size
 

@@ -106,9 +106,13 @@ test "an exact test that isn't stopped has its usual report" {
 
 test "a design with one assignment leaves nothing to stop" {
   design = Design.new(Trial { labels: [1, 1] })
-  found =
-    run_stoppable(design, Plan { exact_limit: 1 }, _ => 0.0, _ => panic("the check was asked"))
-  expect not found.was_stopped and found.report.p_value == exactly(1.0)
+  plan = Plan { exact_limit: 1 }
+  expect run_stoppable(
+    design,
+    plan,
+    _ => 0.0,
+    _ => panic("the check was asked"),
+  ) fails TestProblem.only_one_assignment
 }
 
 fn test_balanced_practices(
