@@ -19,17 +19,28 @@ compile() {
 compile tests hosts/c
 dist/tests
 
-compile example hosts/c
-dist/example > dist/example.out
-diff hosts/c/example.expected dist/example.out
-
-# Runs the caller that README.md shows under a heading.
-run_from_readme() {
-  sed -n "/^## $2/,/^\`\`\`\$/p" README.md | sed '1,/^```c$/d; $d' > "dist/$1.c"
-  compile "$1" dist
+# Builds and runs the caller $1.c in the folder $2, and compares what it prints with $1.expected.
+check() {
+  compile "$1" "$2"
   "dist/$1" > "dist/$1.out"
   diff "hosts/c/$1.expected" "dist/$1.out"
 }
 
-run_from_readme constrained 'A constrained trial'
-run_from_readme deadline 'A test with a deadline'
+check example hosts/c
+
+# Prints the caller that README.md shows under a heading.
+from_readme() {
+  sed -n "/^## $1/,/^\`\`\`\$/p" README.md | sed '1,/^```c$/d; $d'
+}
+
+from_readme 'A constrained trial' > dist/constrained.c
+check constrained dist
+from_readme 'A test with a deadline' > dist/deadline.c
+check deadline dist
+
+# A signal during the statistic's 101st call leaves the real assignment and 100 samples.
+for signal in SIGINT SIGTERM; do
+  sed "/^static double treated_total/s/\$/ static int calls; if (++calls == 101) raise($signal);/" \
+    dist/deadline.c > dist/signaled.c
+  check signaled dist
+done
