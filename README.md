@@ -150,7 +150,7 @@ int main(void) {
 **A sampled test** makes the draws that its seed gives with no rule, until `samples` of them haven't been rejected, or it has made `draw_limit` draws. That limit can't be less than `samples`, even for an exact test. If a rule accepts a tenth of the assignments, expect about ten draws for each sample, and allow more. If the draws run out, `fell_short` is true, and the p-value and the interval are those of the samples that there are. With none, p is 1.
 
 ## A test with a deadline
-To end a long test early and keep what it has, give it a stop check. This one stops after half an hour, or at Ctrl-C.
+To end a long test early and keep what it has, give it a stop check. This one stops after half an hour, at Ctrl-C (SIGINT), or when a scheduler ends the job by SIGTERM.
 ```c
 #include <inttypes.h>
 #include <signal.h>
@@ -187,6 +187,7 @@ int main(void) {
   randtest_Plan plan = {.samples = 99999, .seed = 1, .confidence = 0.99};
   time_t deadline = time(NULL) + 30 * 60;
   signal(SIGINT, note_interrupt);
+  signal(SIGTERM, note_interrupt);
   randtest_StoppableReportOrTestProblem result =
       randtest_run_stoppable(&design.ok, &plan, treated_total, outcomes, is_out_of_time, &deadline);
   randtest_drop_Design(&design.ok);
@@ -200,7 +201,7 @@ int main(void) {
 ```
 For a trial with a rule, call `randtest_run_constrained_stoppable`. It takes the arguments of `randtest_run_constrained`, and then the check and its context.
 
-**The check** is asked once before each assignment or draw that follows the real one, and told how many of those have been tried, including any that a rule rejected or couldn't tell about. It can't interrupt your statistic, so leave time for one more fit before the job's own limit. Once it says stop, your statistic, your rule and the check aren't called again. If it never does, the report is what it would be with no check.
+**The check** is asked once before each assignment or draw that follows the real one, and told how many of those have been tried, including any that a rule rejected or couldn't tell about. It can't interrupt your statistic, so leave time for one more fit before the job's own limit, and between a scheduler's SIGTERM and its SIGKILL, which can't be caught. Once it says stop, your statistic, your rule and the check aren't called again. If it never does, the report is what it would be with no check.
 
 **A stopped sample** has `was_stopped` and `fell_short` set. Its tally, p-value and interval, and the numbers `rejected` and `undecided`, are those of the draws that it had tried. With no samples, p is 1. One that only ran out of draws has fallen short, but wasn't stopped.
 
