@@ -33,6 +33,8 @@ from_readme() {
   sed -n "/^## $1/,/^\`\`\`\$/p" README.md | sed '1,/^```c$/d; $d'
 }
 
+from_readme 'Call it' > dist/first.c
+check first dist
 from_readme 'A constrained trial' > dist/constrained.c
 check constrained dist
 from_readme 'A test with a deadline' > dist/deadline.c
@@ -44,3 +46,18 @@ for signal in SIGINT SIGTERM; do
     dist/deadline.c > dist/signaled.c
   check signaled dist
 done
+
+# Prints the caller $1 with outcomes of 1 to $2, the top half treated, and no blocks.
+with_top_half_treated() {
+  outcomes=$(seq -s, "$2")
+  labels=$(seq "$2" | awk -v size="$2" '{ printf "%d,", ($1 > size / 2) }')
+  sed -e "s/ outcomes\[\] = .*/ outcomes[] = {$outcomes};/" \
+    -e "s/ labels\[\] = .*/ labels[] = {$labels};/" \
+    -e '/ blocks\[\] = /d' \
+    -e "s/ trial = .*/ trial = {.labels = {labels, $2}};/" "dist/$1.c"
+}
+
+with_top_half_treated first 30 > dist/first_small_p.c
+check first_small_p dist
+with_top_half_treated deadline 12 > dist/deadline_small_p.c
+check deadline_small_p dist

@@ -1,2 +1,2 @@
 40 accepted, 212 rejected, 0 undecided
-p = 0.0500
+p = 0.05

@@ -2,4 +2,4 @@
 25000 tried
 50000 tried
 75000 tried
-p = 0.18 from 99999 samples
+p = 0.184 from 99999 samples

@@ -1,3 +1,3 @@
 0 tried
 It was stopped, so there are fewer samples than planned.
-p = 0.20 from 100 samples
+p = 0.198 from 100 samples

@@ -1,0 +1,1 @@
+p = 1e-05
