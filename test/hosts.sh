@@ -61,3 +61,21 @@ with_top_half_treated first 30 > dist/first_small_p.c
 check first_small_p dist
 with_top_half_treated deadline 12 > dist/deadline_small_p.c
 check deadline_small_p dist
+
+# Every example prints any p-value to three significant digits, down to the least that a tally can
+# give. This takes all of README.md's C, so it covers an example that's added later.
+rm -f dist/shown_*.c
+awk '/^```$/ { file = "" } file { print > file } /^```c$/ { file = "dist/shown_" NR ".c" }' README.md
+for example in hosts/c/example.c dist/shown_*.c; do
+  cat hosts/c/given_p.h "$example" > dist/given_p.c
+  compile given_p dist
+  for pair in 1:1 0.5:0.5 0.18432:0.184 0.050004:0.05 0.012351:0.0124 0.00012345:0.000123 \
+      0.00001:1e-05 1.0842e-19:1.08e-19; do
+    GIVEN_P=${pair%:*} dist/given_p > dist/given_p.out
+    printed=$(grep -o '\<p = [^ ]*' dist/given_p.out | sort -u)
+    if [ "$printed" != "p = ${pair#*:}" ]; then
+      echo "$example printed \"$printed\" for a p-value of ${pair%:*}." >&2
+      exit 1
+    fi
+  done
+done
