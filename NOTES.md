@@ -17,6 +17,7 @@
 11. Once I've said stop, my statistic, my rule and my check aren't called again.
 12. A test that I never stop reports just what it would with no check.
 13. A design that allows only one assignment never gets a p-value, and no other design is refused for that reason.
+14. No example prints a p-value as zero.
 
 Rules 3 to 6, 9 and 10 hold for every tail. For a sample that's stopped, rule 6 needs the decision to stop not to depend on the statistic's answers.
 

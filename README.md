@@ -40,7 +40,7 @@ int main(void) {
   randtest_drop_Design(&design.ok);
   if (report.kind != randtest_ReportOrTestProblem_ok) return 1;
 
-  printf("p = %.4f\n", report.ok.p_value.high);  // p = 0.0556, which is 2 of 36
+  printf("p = %.3g\n", report.ok.p_value.high);  // p = 0.0556, which is 2 of 36
 }
 ```
 **The design.** Give a column of labels, for any number of arms, and any of `strata`, `blocks` and `clusters`. Labels move only within a block of a stratum, a whole cluster at a time. All such assignments are taken to be equally likely, so this doesn't suit minimization or a biased coin. For constrained randomization, [give an acceptance rule](#a-constrained-trial).
@@ -130,7 +130,7 @@ int main(void) {
   if (result.kind != randtest_ConstrainedReportOrTestProblem_ok) return 1;
 
   if (result.ok.fell_short) puts("The draws ran out, so there are fewer samples than planned.");
-  printf("p = %.4f\n", result.ok.report.p_value.high);  // p = 0.0500, which is 2 of 40
+  printf("p = %.3g\n", result.ok.report.p_value.high);  // p = 0.05, which is 2 of 40
 }
 ```
 **The rule** gets the same labels as the statistic, one for each participant, and only for assignments that the design allows. It's asked about the real assignment first, and the test is refused unless it accepts that.
@@ -195,8 +195,8 @@ int main(void) {
 
   randtest_Report report = result.ok.report;
   if (result.ok.was_stopped) puts("It was stopped, so there are fewer samples than planned.");
-  printf("p = %.2f from %" PRId64 " samples\n", report.p_value.high,
-         randtest_Tally_total(&report.tally) - 1);  // p = 0.18 from 99999 samples
+  printf("p = %.3g from %" PRId64 " samples\n", report.p_value.high,
+         randtest_Tally_total(&report.tally) - 1);  // p = 0.184 from 99999 samples
 }
 ```
 For a trial with a rule, call `randtest_run_constrained_stoppable`. It takes the arguments of `randtest_run_constrained`, and then the check and its context.
@@ -263,6 +263,7 @@ These apply to a check with no rule too, but there they're only tested.
 - How the floor of an interval is rounded for a design with 2^63 assignments or more.
 - How the tally divides the extreme results into `more_extreme` and `tied`, and which reason a refusal gives, apart from `only_one_assignment` and `exact_test_stopped`.
 - The C interface, and sharing a design between threads.
+- That the examples print p to three significant digits, and so never as zero, and that the one with a deadline reports on SIGINT or SIGTERM.
 
 Some indexes, overflow, the tags in what C passes, and that the count's factors cancel to a whole number are checked at run time. A bad tag, such as an unknown `tail` or a rule's answer that's none of the three, or a lack of memory aborts the process, unless the call is inside `randtest_TRY`.
 
