@@ -29,7 +29,8 @@ Rules 3 to 6, 9 and 10 hold for every tail. For a sample that's stopped, rule 6 
 - If the statistic fails on the real assignment, the test fails with `real_evaluation_failed`, since there's nothing to compare with.
 - A two-sided test's smaller tail is whichever of greater and less has fewer evaluations that are more extreme or tied, or greater if they have equally many. Ties count in both, and failures in neither.
 - Only NaN is a failure. An infinite statistic is compared like any other, and ties with an equal one.
-- The statistic and the rule run in the processor's default floating-point mode, whatever the caller had set. So on x86-64, doubles round to nearest, keep subnormals and don't trap.
+- On x86-64, only the SSE unit's floating-point mode (MXCSR) is reset for the statistic, the rule and the check. So their `float` and `double` arithmetic rounds to nearest, keeps subnormals and doesn't trap. The caller's mode is back when the test returns. Nothing is promised for other processors.
+- The x87 unit's rounding, precision and traps stay as the caller set them, and `long double` arithmetic uses those. So with the trap for invalid operations on, a 0/0 in `long double` kills the process with SIGFPE, and isn't tallied. The caller's rounding also still applies wherever the C library reads it from there, as glibc's `strtod`, `printf` and `fegetround` do, even for doubles.
 - The first call of the rule, and of the statistic, is for the real assignment. Unless the rule accepts it, the test is refused with `real_assignment_rejected` or `real_assignment_undecided`, and the statistic isn't called. A plan that's refused makes no call of either.
 - A draw limit below `samples` is refused with `draw_limit_too_low`, even for an exact test, and so is a negative one with no samples. Any other fault in the plan comes first, including `too_many_assignments`.
 - Every test of a design that allows only one assignment is refused with `only_one_assignment`. That comes after any fault in the plan or the draw limit, and before any call of the statistic, the rule or the check. It goes by the design's whole count, however few a rule accepts. Such a design can still be made and counted.

@@ -263,6 +263,7 @@ These apply to a check with no rule too, but there they're only tested.
 - How the floor of an interval is rounded for a design with 2^63 assignments or more.
 - How the tally divides the extreme results into `more_extreme` and `tied`, and which reason a refusal gives, apart from `only_one_assignment` and `exact_test_stopped`.
 - The C interface, and sharing a design between threads.
+- Which of your floating-point settings are reset for your statistic, your rule and your check on x86-64. Those for `long double`, and the rounding of numbers to and from text, stay as you set them.
 - That the examples print p to three significant digits, and so never as zero, and that the one with a deadline reports on SIGINT or SIGTERM.
 
 Some indexes, overflow, the tags in what C passes, and that the count's factors cancel to a whole number are checked at run time. A bad tag, such as an unknown `tail` or a rule's answer that's none of the three, or a lack of memory aborts the process, unless the call is inside `randtest_TRY`.
