@@ -1,7 +1,7 @@
 # Notes
 
 ## Open questions
-- **Should a stopped exact test keep anything?** The ticket for stopping says that a stopped test reports on what it has tried, but rule 2 says that an exact test asks about every assignment. It takes them in a fixed order, so those that it has tried aren't a fair sample, and their share can be far from the exact p-value either way. For now it ends at once and fails with `exact_test_stopped`. It could instead give bounds that count every untried assignment as unknown, but those would be wide until it had nearly finished, and rules 2 and 9 would need an exception.
+None.
 
 ## Rules that must always hold
 1. Every assignment that I'm asked about could have come from my trial's design: each block of each stratum keeps its group counts, and no cluster is split.
@@ -41,7 +41,7 @@ Rules 3 to 6, 9 and 10 hold for every tail. For a sample that's stopped, rule 6 
 - A rule is asked about every draw, even one that repeats or is the real assignment. A draw that it rejects isn't a sample, and any other is. Drawing ends at the last sample, when a stop check says so, or at the draw limit, which the first call, for the real assignment, doesn't count toward.
 - A stop check is asked once before each assignment or draw that follows the real one, and at no other time. So it isn't asked if the test is refused first, or has nothing left to do. It's told how many have been tried since the real one, whether they were accepted, rejected or undecided.
 - A sample that's stopped reports on the draws that it has tried, and says both that it was stopped and that it fell short. One that only ran out of draws wasn't stopped.
-- An exact test that's stopped has no report, and fails with `exact_test_stopped`.
+- An exact test that's stopped has no report, and fails with `exact_test_stopped`. It takes the assignments in a fixed order, so those that it has tried aren't a fair sample.
 - A test falls short only if it's sampled and has fewer samples than the plan asks for. Its p-value and interval are those of the samples that it has. With none, p is 1 and the interval ends at 1.
 - Block ids are local to a stratum, but a cluster id means one cluster in the whole trial. In a trial with clusters, someone who was randomized alone needs an id of their own.
 - A block whose units all have one label never changes, and is fine so long as another block can.

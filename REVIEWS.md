@@ -1,4 +1,5 @@
 # Reviews
+Each review is of the commit that it names. The owner has since settled items 1, 9 and 11 to 14, and README.md and NOTES.md say what holds now.
 
 ## 2027-01-08, at 54b30bf
 **No bug found.** One departure from the last ticket needs the owner's decision, and is first in the list below.
