@@ -222,8 +222,8 @@ An evaluation is one call of your statistic.
 - **The design** has just the trial's clusters, blocks and strata, with their real labels. A trial is never tested without a column that it names. It's refused just when it's empty, a column is named but empty or given but not named, a column has the wrong size, or a cluster has more than one label, block or stratum.
 - **The count** is the number of assignments that keep each block's group counts, where a cluster counts as one. That goes for its text too, at any size.
 - **Your statistic** gets the real labels first. After that it only gets labels that keep those counts, with the same label for all the members of a cluster. Each call is in the tally once.
-- **A plan** is at fault, and refused before any call, just when `exact_limit` or `samples` is negative, it has samples and a confidence that isn't between 0 and 1, its tolerance is negative or not finite, or the design is over `exact_limit` and there are no samples. Any other gets a report, unless the design allows only the real assignment or the statistic fails on it.
-- **An exact test** is run just when the count is within `exact_limit`. It evaluates every allowed assignment once, which is as many as the count. A sampled test evaluates the real one and `samples` more.
+- **A plan** is at fault just when `exact_limit` or `samples` is negative, it has samples and a confidence that isn't between 0 and 1, its tolerance is negative or not finite, or the design is over `exact_limit` and there are no samples. It's then refused before any call. Any other gets a report, unless the design allows only the real assignment or the statistic fails on it.
+- **A test** that isn't refused is exact just when the count is within `exact_limit`. An exact test evaluates every allowed assignment once, which is as many as the count. A sampled test evaluates the real one and `samples` more.
 - **The tolerance** for ties is your plan's, or else the default above, which is 0 for an infinite result.
 - **The report's tail** is your plan's. In a two-sided test, it's whichever of `greater` and `less` has fewer evaluations that are at least as extreme, or `greater` if they have equally many.
 - **The p-value** is the share of the evaluations that were at least as extreme as the real result in that tail, counting ties. Those are the tally's `more_extreme` plus `tied`. A two-sided test doubles each end, up to 1. Both ends are more than 0 and at most 1.
@@ -232,9 +232,9 @@ An evaluation is one call of your statistic.
 - **A sample's interval** is worked out from its tally and your plan's confidence. It starts where it would if no failed evaluation had been extreme in the report's tail, and ends where it would if they all had. A two-sided test doubles each end, up to 1. That its limits are the right numbers is only tested.
 
 ### With a rule
-- **Your rule** gets the real labels first, and only ever gets labels that keep the design. An exact test, which is run just when the design's whole count is within `exact_limit`, asks it about every allowed assignment once.
+- **Your rule** gets the real labels first, and only ever gets labels that keep the design. A test that isn't refused is exact just when the design's whole count is within `exact_limit`, and then asks it about every allowed assignment once.
 - **Your statistic** is called once each time the rule accepts, with those same labels, and at no other time.
-- **A plan** is at fault, and refused before either is called, just when it would be with no rule or the draw limit is below `samples`. Any other gets a report, unless the design allows only the real assignment, the rule doesn't accept that one, or the statistic fails on it.
+- **A plan** is at fault just when it would be with no rule or the draw limit is below `samples`. It's then refused before either is called. Any other gets a report, unless the design allows only the real assignment, the rule doesn't accept that one, or the statistic fails on it.
 - **A sampled test** draws until `samples` of its draws haven't been rejected, or it reaches the draw limit. It says that it fell short just when it has fewer samples than you asked for. An exact test never falls short.
 - **The report** counts every rejected and undecided answer. Its tolerance, tail, p-value and interval are as above, with the rejected left out and the undecided counted as failed. So the p-value is never zero, and the interval is that of the samples that there are.
 - **The p-value's bounds** contain the share in the report's tail, whether each failed or undecided assignment was really extreme, not extreme or rejected. That's proved of the assignments that were tried, before the bounds are rounded or doubled.
