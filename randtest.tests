@@ -1,3 +1,4 @@
+import ./src/acceptance { count_accepted }
 import ./src/design { Trial }
 
 // Fisher's tea tasting: eight cups, four with the milk first, and the taster got them all right.
@@ -65,12 +66,48 @@ test "a bad plan is refused before the statistic is called" {
   expect run_without_statistic(Plan { exact_limit: -1 }) fails TestProblem.negative_count
 }
 
+fn refusal_of(plan: Plan) -> Text {
+  _ = run(Design.new(Trial { labels: [1, 1, 0, 0] }), plan, _ => 0.0) catch TestProblem(problem) {
+    return problem.message()
+  }
+
+  panic("the plan wasn't refused")
+}
+
+test "a plan with several faults is refused for the first" {
+  var plan = Plan { exact_limit: -1, samples: 9, confidence: 1.0, ties_within: -1.0 }
+  expect refusal_of(plan) == "exact_limit and samples can't be negative"
+  plan.exact_limit = 0
+  expect refusal_of(plan) == "confidence must be more than 0 and less than 1"
+  plan.samples = 0
+  expect refusal_of(plan) == "ties_within must be finite and not negative"
+  plan.ties_within = 0.0
+  expect refusal_of(plan) == "the design has more assignments than exact_limit, and samples is 0"
+}
+
 test "a design is sampled only if it's over the exact limit" {
   plan = Plan { ..exact, samples: 9 }
   expect run(tea_tasting(), plan, cups_right).method == :exact
 
   report = run(tea_tasting(), Plan { ..plan, exact_limit: 69 }, cups_right)
   expect report.method == :sampled and report.tally.total() == 10
+}
+
+test "counting and an exact test go in one order, but the test takes the real assignment first" {
+  design = Design.new(Trial { labels: [1, 0, 0, 1], blocks: [9, 9, 4, 4], uses_blocks: true })
+  var counted = List<List<Label>>(), evaluated = List<List<Label>>()
+  _ = count_accepted(design, 4, labels => {
+    counted.push(copy labels)
+    :accept
+  })
+
+  _ = run(design, exact, labels => {
+    evaluated.push(copy labels)
+    0.0
+  })
+
+  expect counted == [[0, 1, 0, 1], [1, 0, 0, 1], [0, 1, 1, 0], [1, 0, 1, 0]]
+  expect evaluated == [[1, 0, 0, 1], [0, 1, 0, 1], [0, 1, 1, 0], [1, 0, 1, 0]]
 }
 
 // Samples a trial whose real result is beyond any other assignment's.

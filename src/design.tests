@@ -84,6 +84,21 @@ test "a cluster that can't have been assigned together is refused by its id" {
   expect Design.new(across_blocks) fails :cluster_spans_blocks(4)
 }
 
+fn refusal_of(trial: Trial) -> Text {
+  _ = Design.new(trial) catch problem { return problem.message() }
+  panic("the trial wasn't refused")
+}
+
+test "a trial with several faults is refused for the first" {
+  mixed = Trial { labels: [1, 0, 1, 0], clusters: [5, -3, -3, 5], uses_clusters: true }
+  expect refusal_of(Trial { ..mixed, blocks: [1, 1, 2, 1], uses_blocks: true })
+    == "cluster -3 is in more than one block or stratum"
+  expect refusal_of(mixed) == "cluster -3 has more than one label"
+  expect refusal_of(Trial { ..mixed, strata: [1], uses_strata: true })
+    == "strata, blocks and clusters must each be empty or as long as labels"
+  expect refusal_of(Trial { labels: [] }) == "the trial has no participants"
+}
+
 fn matched_pairs(pairs: Size) -> Design {
   labels = List.filled_by(2 * pairs, i => i % 2)
   blocks = List.filled_by(2 * pairs, i => i / 2)

@@ -179,6 +179,32 @@ test "the check is told of rejected and undecided draws, and a stopped report ke
   expect is_about(found.report.confidence_interval, 0.186419, 0.603004)
 }
 
+test "a stopped two-sided sample picks its tail from the answers that it has" {
+  first_answers = [Answer.accept, :reject, :cannot_tell, :reject]
+  first_results = [5.0, 1.0]
+  var asked = 0, evaluated = 0
+  found = run_constrained_stoppable(
+    Design.new(Trial { labels: [0, 0, 0, 0, 0, 1, 1, 1, 1, 1] }),
+    Plan { samples: 99, confidence: 0.9 },
+    99,
+    _ => {
+      asked += 1
+      first_answers.get(asked - 1) else :accept
+    },
+    _ => {
+      evaluated += 1
+      first_results.get(evaluated - 1) else 9.0
+    },
+    tried => tried == 21,
+  )
+
+  expect found.was_stopped and found.fell_short and found.rejected == 2 and found.undecided == 1
+  expect found.report.tail == :less
+  expect found.report.tally == Tally { more_extreme: 1, tied: 1, less_extreme: 17, failed: 1 }
+  expect found.report.p_value == Bounds { low: 0.2, high: 0.3 }
+  expect is_about(found.report.confidence_interval, 2.0 / 252.0, 0.591604)
+}
+
 test "a test that's refused never asks the check" {
   (treated, draw_limit, problem, expected) = each(
     (1, 5000, TestProblem.real_assignment_rejected, Calls { rule: 1 }),
