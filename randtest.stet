@@ -562,34 +562,33 @@ export fn run_constrained_stoppable(
   is_two_sided = plan.tail == :two_sided
   compared_tail: SingleTail = if is_two_sided { :greater } else { plan.tail }
   comparison = Comparison { tail: compared_tail, observed, tie_tolerance }
-  (counts, was_stopped) = match method {
-    :exact => {
-      all = tally_all(design, comparison, rule, statistic, should_stop)
-        else fail :exact_test_stopped
-      (all, false)
-    }
+  progress = match method {
+    :exact => tally_all(design, comparison, rule, statistic, should_stop)
     :sampled => tally_sample(
       design, comparison, plan.samples, draw_limit, plan.seed, rule, statistic, should_stop,
     )
   }
 
+  // The assignments that come first aren't a fair sample.
+  if method == :exact and progress.was_stopped { fail :exact_test_stopped }
+
   (tail, tally) = if is_two_sided {
-    smaller_tail(counts.tally)
+    smaller_tail(progress.tally)
   } else {
-    (compared_tail, counts.tally)
+    (compared_tail, progress.tally)
   }
 
   prove tally.tied >= 1 and tally.failed == failed_evaluations()
-  prove tally.total() == evaluate.calls.size - counts.rejected
+  prove tally.total() == evaluate.calls.size - progress.rejected
   prove tally.extreme() == extreme_evaluations(Comparison { tail, observed, tie_tolerance })
 
   (p_value, confidence_interval) = plan.bounds_for(tally, method, design.smallest_p_value())
   StoppableReport {
     report: Report { method, observed, tie_tolerance, tail, tally, p_value, confidence_interval },
-    rejected: counts.rejected,
-    undecided: counts.undecided,
+    rejected: progress.rejected,
+    undecided: progress.undecided,
     fell_short: method == :sampled and tally.total() - 1 < plan.samples,
-    was_stopped,
+    was_stopped: progress.was_stopped,
   }
 }
 

@@ -40,21 +40,27 @@ pub fn evaluate(
 // The only place where a test calls the caller's stop check, so that claims can name those calls.
 pub fn is_told_to_stop(tried: Int, should_stop: fn(Int) -> Bool) -> Bool { should_stop(tried) }
 
-// How a test's evaluations came out. The undecided ones are among the tally's failures, and the
-// rejected ones aren't in it.
-pub data Counts { tally: Tally = Tally {}, rejected: Size = 0, undecided: Size = 0 }
+// How far a test has got. Its Tally is the part that the p-value is worked out from. AnswerCounts
+// is for counting a rule's answers with no test, so it has no statistic, and nothing can stop it.
+pub data Progress {
+  tally: Tally = Tally {},
+  // These aren't in the tally.
+  rejected: Size = 0,
+  // These are among the tally's failures.
+  undecided: Size = 0,
+  was_stopped: Bool = false,
+}
 
 // Returns how many evaluations have followed the real assignment's.
-fn Counts.tried(self) -> Int { @tally.total() - 1 + @rejected }
+fn Progress.tried(self) -> Int { @tally.total() - 1 + @rejected }
 
-fn Counts.record(edit self, outcome: Outcome, comparison: Comparison) {
+fn Progress.record(edit self, outcome: Outcome, comparison: Comparison) {
   // These spare the proofs of the loops from comparing floats.
   claim @rejected == old @rejected + Int(outcome is :rejected)
   claim @undecided == old @undecided + Int(outcome is :undecided)
   claim @tally.tied >= (old @tally).tied
   claim @tally.failed == (old @tally).failed + Int(outcome.has_failed())
-  claim @tally.more_extreme + @tally.tied
-    == (old @tally).more_extreme + (old @tally).tied + Int(outcome.is_extreme(comparison))
+  claim @tally.extreme() == (old @tally).extreme() + Int(outcome.is_extreme(comparison))
   claim if comparison.tail == :greater {
     @tally.less_extreme + @tally.tied
       == (old @tally).less_extreme
@@ -62,13 +68,7 @@ fn Counts.record(edit self, outcome: Outcome, comparison: Comparison) {
         + Int(outcome.is_extreme(Comparison { ..comparison, tail: :less }))
   }
 
-  claim @tally.more_extreme + @tally.tied + @tally.less_extreme + @tally.failed + @rejected
-    == 1
-      + (old @tally).more_extreme
-      + (old @tally).tied
-      + (old @tally).less_extreme
-      + (old @tally).failed
-      + old @rejected
+  claim @tried() == (old self).tried() + 1
 
   match outcome {
     :rejected => @rejected += 1
@@ -79,6 +79,8 @@ fn Counts.record(edit self, outcome: Outcome, comparison: Comparison) {
     :accepted(statistic) => @tally.record(comparison.judge(statistic))
   }
 }
+
+fn Progress.stopped(self) -> Progress { Progress { ..self, was_stopped: true } }
 
 // How many of the evaluations so far the rule has rejected.
 pub spec fn rejected_evaluations() -> Int {
@@ -108,39 +110,37 @@ spec fn has_only_gone_on() -> Bool {
   not has_said_stop() and is_told_to_stop.calls.size == evaluate.calls.size
 }
 
-// True if the counts have the real assignment, and each evaluation since. A tally of :greater also
-// has to count :less from its other end, since a two-sided test reads it both ways.
-spec fn is_up_to_date(counts: Counts, comparison: Comparison) -> Bool {
-  tally = counts.tally
-  tally.tied >= 1
-    and counts.rejected == rejected_evaluations()
-    and (counts.rejected == 0 or evaluate returned :rejected)
-    and counts.undecided == undecided_evaluations()
-    and tally.failed == failed_evaluations()
-    and tally.more_extreme + tally.tied == 1 + extreme_evaluations(comparison)
+// True if this has the real assignment, and each evaluation since. A tally of :greater also has to
+// count :less from its other end, since a two-sided test reads it both ways.
+spec fn Progress.is_up_to_date(self, comparison: Comparison) -> Bool {
+  @tally.tied >= 1
+    and @tried() == evaluate.calls.size
+    and @rejected == rejected_evaluations()
+    and (@rejected == 0 or evaluate returned :rejected)
+    and @undecided == undecided_evaluations()
+    and @tally.failed == failed_evaluations()
+    and @tally.extreme() == 1 + extreme_evaluations(comparison)
     and (comparison.tail != :greater
-      or tally.less_extreme + tally.tied
+      or @tally.less_extreme + @tally.tied
         == 1 + extreme_evaluations(Comparison { ..comparison, tail: :less }))
-    and tally.more_extreme + tally.tied + tally.less_extreme + tally.failed
-      == 1 + evaluate.calls.size - counts.rejected
+    and @was_stopped == has_said_stop()
 }
 
-// Tallies every allowed assignment. The real one has been evaluated already, so it's skipped.
-//
-// Returns none if it's stopped, since the assignments that come first aren't a fair sample.
+// Tallies every allowed assignment, unless it's stopped. The real one has been evaluated already,
+// so it's skipped.
 pub fn tally_all(
   design: Design,
   comparison: Comparison,
   rule: fn([Label]) -> Answer,
   statistic: fn([Label]) -> F64,
   should_stop: fn(Int) -> Bool,
-) -> Counts? {
+) -> Progress {
   claim before evaluate(_, asked, _) { has_same_counts(asked, design.real) }
   claim before evaluate(_, asked, _) {
     asked != design.real and not evaluate(assignment: asked) called
   }
 
-  claim if result is not none {
+  claim if not result.was_stopped {
     every other: Assignment {
       if has_same_counts(other, design.real) and other != design.real {
         evaluate(assignment: other) called
@@ -148,11 +148,11 @@ pub fn tally_all(
     }
   }
 
-  claim if result is not none {
+  claim if not result.was_stopped {
     evaluate.calls.size == allowed_assignments(design.real).size - 1
   }
 
-  claim if result is some(counts) { is_up_to_date(counts, comparison) }
+  claim result.is_up_to_date(comparison)
 
   // The check is asked before each evaluation, until it says stop.
   claim before evaluate(_, _, _) {
@@ -165,15 +165,14 @@ pub fn tally_all(
       and tried < allowed_assignments(design.real).size - 1
   }
 
-  claim (result is none) == has_said_stop()
   claim is_told_to_stop.calls.size == evaluate.calls.size + Int(has_said_stop())
 
-  var counts = Counts {}, assignment = design.real.first()
+  var progress = Progress {}, assignment = design.real.first()
   proof first_position(design.real, assignment)
   loop {
     invariant evaluate.calls.size + Int(comes_before(design.real, assignment))
       == position(design.real, assignment)
-    invariant is_up_to_date(counts, comparison) and has_only_gone_on()
+    invariant progress.is_up_to_date(comparison) and has_only_gone_on()
     invariant has_same_counts(assignment, design.real)
     invariant every other: Assignment {
       if has_same_counts(other, design.real) and other != design.real {
@@ -190,21 +189,19 @@ pub fn tally_all(
 
     if assignment != design.real {
       proof room_for_both(design.real, assignment)
-      if is_told_to_stop(counts.tried(), should_stop) { return none }
-      counts.record(evaluate(design, assignment, rule, statistic), comparison)
+      if is_told_to_stop(progress.tried(), should_stop) { return progress.stopped() }
+      progress.record(evaluate(design, assignment, rule, statistic), comparison)
     }
 
     spec visited = assignment
     has_more = assignment.advance()
     proof next_position(design.real, visited, assignment)
-    if not has_more { return counts }
+    if not has_more { return progress }
   }
 }
 
 // Tallies the real assignment, which has been evaluated already, and random ones. They're drawn
 // with replacement, so the real one may come up again. A rejected draw isn't one of the samples.
-//
-// Also returns whether it was stopped.
 pub fn tally_sample(
   design: Design,
   comparison: Comparison,
@@ -214,17 +211,17 @@ pub fn tally_sample(
   rule: fn([Label]) -> Answer,
   statistic: fn([Label]) -> F64,
   should_stop: fn(Int) -> Bool,
-) -> (Counts, Bool) {
+) -> Progress {
   require 0 <= samples <= draw_limit
   claim before evaluate(_, asked, _) { has_same_counts(asked, design.real) }
   claim before evaluate(_, _, _) {
     evaluate.calls.size < draw_limit and evaluate.calls.size - rejected_evaluations() < samples
   }
 
-  claim is_up_to_date(result.0, comparison)
-  claim evaluate.calls.size <= draw_limit and evaluate.calls.size - result.0.rejected <= samples
-  claim result.1
-    == (evaluate.calls.size < draw_limit and evaluate.calls.size - result.0.rejected < samples)
+  claim result.is_up_to_date(comparison)
+  claim result.tried() <= draw_limit and result.tried() - result.rejected <= samples
+  claim result.was_stopped
+    == (result.tried() < draw_limit and result.tried() - result.rejected < samples)
 
   // The check is asked before each draw, until it says stop.
   claim before evaluate(_, _, _) {
@@ -238,21 +235,18 @@ pub fn tally_sample(
       and tried - rejected_evaluations() < samples
   }
 
-  claim result.1 == has_said_stop()
   claim is_told_to_stop.calls.size == evaluate.calls.size + Int(has_said_stop())
 
-  var counts = Counts {}, assignment = copy design.real, rng = random.new(seed), drawn = 0
-  while drawn < draw_limit and drawn - counts.rejected < samples {
-    invariant is_up_to_date(counts, comparison) and evaluate.calls.size == drawn
-    invariant has_only_gone_on()
+  var progress = Progress {}, assignment = copy design.real, rng = random.new(seed)
+  while progress.tried() < draw_limit and progress.tried() - progress.rejected < samples {
+    invariant progress.is_up_to_date(comparison) and has_only_gone_on()
     invariant has_same_counts(assignment, design.real)
 
-    if is_told_to_stop(drawn, should_stop) { return (counts, true) }
+    if is_told_to_stop(progress.tried(), should_stop) { return progress.stopped() }
 
     assignment.shuffle(edit rng)
-    drawn += 1
-    counts.record(evaluate(design, assignment, rule, statistic), comparison)
+    progress.record(evaluate(design, assignment, rule, statistic), comparison)
   }
 
-  (counts, false)
+  progress
 }
