@@ -1,10 +1,9 @@
 // A constrained trial's acceptance rule, which says what assignments it could have been drawn from.
 
-import ./assignment {
-  Assignment, Label, comes_before, has_same_counts, is_not_before_itself, same_counts_carry_over,
-}
+import ./assignment { Assignment, Label, has_same_counts }
 import ./design { Design }
-import ./listing { allowed_assignments, first_position, next_position, position }
+import ./listing { allowed_assignments }
+import ./walk { Walk }
 
 // What an acceptance rule says of an assignment. Reject is 0 and accept is 1, so a rule in C can
 // return a condition.
@@ -52,34 +51,23 @@ export fn count_accepted(design: Design, limit: Int, rule: fn([Label]) -> Answer
 
   if not (design.count() is some(count) and count <= limit) { fail :too_many_assignments }
 
-  var counts = AnswerCounts {}, assignment = design.real.first()
-  proof first_position(design.real, assignment)
+  var counts = AnswerCounts {}, walk = Walk.new(design.real)
   loop {
-    invariant counts.has_every_answer() and ask.calls.size == position(design.real, assignment)
-    invariant has_same_counts(assignment, design.real)
+    invariant counts.has_every_answer() and ask.calls.size == walk.passed()
+    invariant walk.real == design.real
     invariant every other: Assignment {
       if has_same_counts(other, design.real) {
-        (ask(assignment: other) called) == comes_before(other, assignment)
+        (ask(assignment: other) called) == walk.has_passed(other)
       }
     }
 
-    proof is_not_before_itself(assignment)
-    prove every other: Assignment {
-      if has_same_counts(other, design.real) { has_same_counts(other, assignment) }
-    } by {
-      same_counts_carry_over(other, design.real, assignment)
-    }
-
-    match ask(design, assignment, rule) {
+    match ask(design, walk.current, rule) {
       :accept => counts.accepted += 1
       :reject => counts.rejected += 1
       :cannot_tell => counts.undecided += 1
     }
 
-    spec visited = assignment
-    has_more = assignment.advance()
-    proof next_position(design.real, visited, assignment)
-    if not has_more { return counts }
+    if not walk.advance() { return counts }
   }
 }
 

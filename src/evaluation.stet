@@ -2,12 +2,11 @@
 
 import random
 import ./acceptance { Answer }
-import ./assignment {
-  Assignment, Label, comes_before, has_same_counts, is_not_before_itself, same_counts_carry_over,
-}
+import ./assignment { Assignment, Label, has_same_counts }
 import ./design { Design }
-import ./listing { allowed_assignments, first_position, next_position, position, room_for_both }
+import ./listing { allowed_assignments, room_for_both }
 import ./tally { Comparison, Tally }
+import ./walk { Walk }
 
 // What came of an evaluation. Only an accepted assignment has a statistic.
 pub type Outcome = rejected | undecided | accepted(F64)
@@ -167,36 +166,24 @@ pub fn tally_all(
 
   claim is_told_to_stop.calls.size == evaluate.calls.size + Int(has_said_stop())
 
-  var progress = Progress {}, assignment = design.real.first()
-  proof first_position(design.real, assignment)
+  var progress = Progress {}, walk = Walk.new(design.real)
   loop {
-    invariant evaluate.calls.size + Int(comes_before(design.real, assignment))
-      == position(design.real, assignment)
     invariant progress.is_up_to_date(comparison) and has_only_gone_on()
-    invariant has_same_counts(assignment, design.real)
+    invariant walk.real == design.real
+    invariant evaluate.calls.size + Int(walk.has_passed(design.real)) == walk.passed()
     invariant every other: Assignment {
       if has_same_counts(other, design.real) and other != design.real {
-        (evaluate(assignment: other) called) == comes_before(other, assignment)
+        (evaluate(assignment: other) called) == walk.has_passed(other)
       }
     }
 
-    proof is_not_before_itself(assignment)
-    prove every other: Assignment {
-      if has_same_counts(other, design.real) { has_same_counts(other, assignment) }
-    } by {
-      same_counts_carry_over(other, design.real, assignment)
-    }
-
-    if assignment != design.real {
-      proof room_for_both(design.real, assignment)
+    if walk.current != design.real {
+      proof room_for_both(design.real, walk.current)
       if is_told_to_stop(progress.tried(), should_stop) { return progress.stopped() }
-      progress.record(evaluate(design, assignment, rule, statistic), comparison)
+      progress.record(evaluate(design, walk.current, rule, statistic), comparison)
     }
 
-    spec visited = assignment
-    has_more = assignment.advance()
-    proof next_position(design.real, visited, assignment)
-    if not has_more { return progress }
+    if not walk.advance() { return progress }
   }
 }
 
