@@ -1,14 +1,22 @@
 // Randomization tests that follow the way a trial's treatments were assigned.
+//
+// `run_constrained_stoppable` does the work, and the other three tests call it with a rule that
+// accepts everything or a check that never stops. Each promise is worded once, in
+// src/promises.stet, and each test names those that it makes.
 
 import ./src/acceptance { Answer }
-import ./src/assignment { Assignment, Label, has_same_counts }
+import ./src/assignment { Label }
 import ./src/binomial
 import ./src/design { Design, others_are_counted }
 import ./src/evaluation {
-  evaluate, extreme_evaluations, failed_evaluations, has_said_stop, is_told_to_stop,
-  rejected_evaluations, tally_all, tally_sample, undecided_evaluations,
+  accepts_all, evaluate, extreme_evaluations, failed_evaluations, has_accepted_all, has_said_stop,
+  is_told_to_stop, never_stops, rejected_evaluations, tally_all, tally_sample,
 }
-import ./src/listing { allowed_assignments }
+import ./src/promises {
+  can_start, has_counted_answers, has_fallen_short, has_leave_to_evaluate, has_nothing_to_compare,
+  has_obeyed_check, has_right_interval, has_right_p_value, is_exact, is_never_zero, is_right_report,
+  is_right_tolerance, is_twice_share, is_valid, may_ask_check, may_evaluate, may_fail,
+}
 import ./src/tally {
   Bounds, Comparison, SingleTail, Tail, Tally, default_tie_tolerance, doubling_keeps_order,
   smaller_tail,
@@ -127,113 +135,19 @@ export fn TestProblem.message(self) -> Text {
 // them until it returns. It returns NaN if it fails. The first call is for the real assignment.
 export fn run(design: Design, plan: Plan, statistic: fn([Label]) -> F64) -> Report
     fails TestProblem {
-  // With no rule, every evaluation gets as far as the statistic.
-  claim evaluate never returned :rejected
-  claim evaluate never returned :undecided
-  claim if succeeds { rejected_evaluations() == 0 }
+  // Every test promises these.
+  claim before evaluate(used, asked, _) { may_evaluate(design, plan, plan.samples, used, asked) }
+  claim if succeeds { is_right_report(design, plan, plan.samples, result) }
+  claim if succeeds { has_right_interval(design, plan, result) }
+  claim if fails { may_fail(design, plan, plan.samples) }
+  claim (fails :only_one_assignment) == has_nothing_to_compare(design, plan, plan.samples)
 
-  // Every assignment keeps each block's group counts.
-  claim before evaluate(used, asked, _) {
-    identical(used, design) and has_same_counts(asked, design.real)
-  }
-
-  // An exact test evaluates every such assignment, and none twice.
-  spec is_exact = allowed_assignments(design.real).size <= plan.exact_limit
-  claim if succeeds { (result.method == :exact) == is_exact }
-  claim if succeeds and is_exact {
-    every allowed: Assignment {
-      if has_same_counts(allowed, design.real) { evaluate(assignment: allowed) called }
-    }
-  }
-
-  claim before evaluate(_, asked, _) {
-    if is_exact { not evaluate(assignment: asked) called }
-  }
-
-  // That's as many as the library counts. A sampled test evaluates the real assignment, and as many
-  // draws as the plan asks for. Each evaluation is in the report's tally.
-  claim if succeeds and is_exact { design.count() == evaluate.calls.size }
-  claim if succeeds and not is_exact { evaluate.calls.size == 1 + plan.samples }
-  claim if succeeds { result.tally.total() == evaluate.calls.size }
-
-  // The others are compared with the statistic of the real assignment.
+  // With no rule and no check, nothing is left out, so a sample has all that the plan asks for.
+  claim has_accepted_all()
+  claim not has_said_stop()
   claim if succeeds {
-    any evaluate(_, asked, _) returned answer {
-      asked == design.real and answer == :accepted(result.observed)
-    }
+    rejected_evaluations() == 0 and not has_fallen_short(design, plan)
   }
-
-  // The tolerance is the plan's, or else the default. It's never negative, infinite or NaN.
-  claim if succeeds {
-    size = result.observed.abs()
-    by_default = if not size.is_finite() { 0.0 } else if size > 1.0 { 1e-10 * size } else { 1e-10 }
-    result.tie_tolerance == (if plan.ties_within == 0.0 { by_default } else { plan.ties_within })
-  }
-
-  claim if succeeds { 0.0 <= result.tie_tolerance < F64.infinity() }
-
-  // The report's tail is the plan's, or for a two-sided test the one with fewer extreme results.
-  claim if succeeds {
-    greater = extreme_evaluations(comparison_for(:greater, result))
-    less = extreme_evaluations(comparison_for(:less, result))
-    smaller: Tail = if less < greater { :less } else { :greater }
-    result.tail == (if plan.tail == :two_sided { smaller } else { plan.tail })
-  }
-
-  // The p-value is that tail's share of all the evaluations, in which ties count and failures raise
-  // the top.
-  claim if succeeds {
-    extreme = extreme_evaluations(comparison_for(result.tail, result))
-    result.tally.more_extreme + result.tally.tied == extreme
-      and result.tally.failed == failed_evaluations()
-      and result.p_value.low == plan.reported(F64(extreme) / F64(evaluate.calls.size))
-      and result.p_value.high
-        == plan.reported(F64(extreme + failed_evaluations()) / F64(evaluate.calls.size))
-  }
-
-  // A two-sided p-value is twice the smaller one-sided one, and at most 1.
-  claim if succeeds and plan.tail == :two_sided {
-    greater = extreme_evaluations(comparison_for(:greater, result))
-    less = extreme_evaluations(comparison_for(:less, result))
-    smaller = min(greater, less)
-    result.p_value.low == doubled(F64(smaller) / F64(evaluate.calls.size))
-      and result.p_value.high
-        == doubled(F64(smaller + failed_evaluations()) / F64(evaluate.calls.size))
-  }
-
-  // It's never zero.
-  claim if succeeds { 0.0 < result.p_value.low <= result.p_value.high <= 1.0 }
-
-  // Nor is the interval. It contains the p-value, and equals it in an exact test.
-  claim if succeeds {
-    0.0 < result.confidence_interval.low <= result.p_value.low
-      and result.p_value.high <= result.confidence_interval.high <= 1.0
-  }
-
-  claim if succeeds and is_exact { result.confidence_interval == result.p_value }
-
-  // A sample's interval runs from the lower limit if no failed draw was extreme to the upper limit
-  // if they all were. Each limit has half of the plan's risk. A two-sided test doubles both ends.
-  claim if succeeds and not is_exact {
-    (hits, failed) = (result.tally.extreme() - 1, result.tally.failed)
-    risk = (1.0 - plan.confidence) / 2.0
-    low = max(binomial.lower_limit(hits, plan.samples, risk), design.smallest_p_value())
-    high = binomial.upper_limit(hits + failed, plan.samples, risk)
-    share = result.tally.share()
-    result.confidence_interval.low == plan.reported(min(low, share.low))
-      and result.confidence_interval.high == plan.reported(max(high, share.high))
-  }
-
-  // A usable plan gets a report, if there's another assignment to compare the real one with, unless
-  // the real one's evaluation fails. Any other test is refused before the statistic is called.
-  spec is_usable = plan.is_valid() and (is_exact or plan.samples > 0)
-  spec has_others = design.allows_another_assignment()
-  claim if is_usable and has_others {
-    succeeds or (evaluate.calls.size == 1 and failed_evaluations() == 1)
-  }
-
-  claim if not (is_usable and has_others) { fails and evaluate never called }
-  claim (fails :only_one_assignment) == (is_usable and not has_others)
 
   run_constrained(design, plan, plan.samples, _ => :accept, statistic).report
 }
@@ -252,108 +166,24 @@ export fn run_constrained(
   rule: fn([Label]) -> Answer,
   statistic: fn([Label]) -> F64,
 ) -> ConstrainedReport fails TestProblem {
+  // Every test promises these.
+  claim before evaluate(used, asked, _) { may_evaluate(design, plan, draw_limit, used, asked) }
+  claim if succeeds { is_right_report(design, plan, draw_limit, result.report) }
+  claim if succeeds { has_right_interval(design, plan, result.report) }
+  claim if fails { may_fail(design, plan, draw_limit) }
+  claim (fails :only_one_assignment) == has_nothing_to_compare(design, plan, draw_limit)
+
+  // The report says what it leaves out.
+  claim if succeeds { has_counted_answers(result.rejected, result.undecided) }
+  claim if succeeds { result.fell_short == has_fallen_short(design, plan) }
+
   // With no check, nothing stops the test.
-  claim is_told_to_stop never returned true
+  claim not has_said_stop()
 
-  // Every assignment keeps each block's group counts, and the real one comes first.
-  claim before evaluate(used, asked, _) {
-    identical(used, design) and has_same_counts(asked, design.real)
+  // The proof of `run` relies on this.
+  claim if (succeeds or fails) and accepts_all(rule) {
+    has_accepted_all() and rejected_evaluations() == 0
   }
-
-  claim before evaluate(_, asked, _) { evaluate called or asked == design.real }
-
-  // An exact test asks about every such assignment, and none twice. It can't fall short.
-  spec is_exact = allowed_assignments(design.real).size <= plan.exact_limit
-  claim if succeeds { (result.report.method == :exact) == is_exact }
-  claim if succeeds and is_exact {
-    every allowed: Assignment {
-      if has_same_counts(allowed, design.real) { evaluate(assignment: allowed) called }
-    }
-  }
-
-  claim before evaluate(_, asked, _) {
-    if is_exact { not evaluate(assignment: asked) called }
-  }
-
-  claim if succeeds and is_exact {
-    design.count() == evaluate.calls.size and not result.fell_short
-  }
-
-  // A sampled test has as many samples as the plan asks for, or else it used all its draws and says
-  // that it fell short. The real assignment isn't a draw, and a rejected draw isn't a sample.
-  claim if succeeds and not is_exact {
-    draws = evaluate.calls.size - 1
-    samples = draws - rejected_evaluations()
-    draws <= draw_limit
-      and (if result.fell_short {
-        samples < plan.samples and draws == draw_limit
-      } else {
-        samples == plan.samples
-      })
-  }
-
-  // It never draws past the limit, or once it has its samples.
-  claim before evaluate(_, _, _) {
-    if not is_exact {
-      evaluate.calls.size <= draw_limit
-        and evaluate.calls.size - rejected_evaluations() <= plan.samples
-    }
-  }
-
-  // Each evaluation is either rejected or in the tally, where the undecided ones have failed.
-  claim if succeeds {
-    result.rejected == rejected_evaluations()
-      and result.undecided == undecided_evaluations()
-      and result.report.tally.failed == failed_evaluations()
-      and result.report.tally.total() == evaluate.calls.size - rejected_evaluations()
-  }
-
-  // This tells `run`'s proof that a rule which never rejects leaves nothing out.
-  claim if succeeds { result.rejected == 0 or evaluate returned :rejected }
-
-  // The others are compared with the statistic of the real assignment, which the rule accepted.
-  claim if succeeds {
-    any evaluate(_, asked, _) returned answer {
-      asked == design.real and answer == :accepted(result.report.observed)
-    }
-  }
-
-  // The tolerance and the tail are as they are with no rule, and the p-value is that tail's share.
-  claim if succeeds { plan.agrees_with_tolerance(result.report) }
-  claim if succeeds { plan.agrees_with_tail(result.report) }
-  claim if succeeds { plan.agrees_with_p_value(result.report) }
-
-  // Neither it nor the interval is ever zero. The interval contains it, and equals it in an exact
-  // test.
-  claim if succeeds {
-    (p_value, interval) = (result.report.p_value, result.report.confidence_interval)
-    0.0 < interval.low <= p_value.low <= p_value.high <= interval.high <= 1.0
-  }
-
-  claim if succeeds and is_exact { result.report.confidence_interval == result.report.p_value }
-
-  // A sample's interval is that of the samples that it has, with the whole design's floor.
-  claim if succeeds and not is_exact {
-    tally = result.report.tally
-    (hits, samples) = (tally.extreme() - 1, tally.total() - 1)
-    risk = (1.0 - plan.confidence) / 2.0
-    low = max(binomial.lower_limit(hits, samples, risk), design.smallest_p_value())
-    high = binomial.upper_limit(hits + tally.failed, samples, risk)
-    result.report.confidence_interval.low == plan.reported(min(low, tally.share().low))
-      and result.report.confidence_interval.high == plan.reported(max(high, tally.share().high))
-  }
-
-  // A usable plan gets a report, if the design allows another assignment, unless the real one is
-  // rejected or its evaluation fails. Any other test is refused before the rule or the statistic is
-  // called.
-  spec is_usable = plan.is_valid() and (is_exact or plan.samples > 0) and draw_limit >= plan.samples
-  spec has_others = design.allows_another_assignment()
-  claim if is_usable and has_others {
-    succeeds or (evaluate.calls.size == 1 and rejected_evaluations() + failed_evaluations() == 1)
-  }
-
-  claim if not (is_usable and has_others) { fails and evaluate never called }
-  claim (fails :only_one_assignment) == (is_usable and not has_others)
 
   StoppableReport { report, rejected, undecided, fell_short, .. } =
     run_constrained_stoppable(design, plan, draw_limit, rule, statistic, _ => false)
@@ -375,31 +205,29 @@ export fn run_stoppable(
   statistic: fn([Label]) -> F64,
   should_stop: fn(Int) -> Bool,
 ) -> StoppableReport fails TestProblem {
-  // With no rule, every evaluation gets as far as the statistic, so the draws never run out.
-  claim evaluate never returned :rejected
-  claim evaluate never returned :undecided
+  // Every test promises these.
+  claim before evaluate(used, asked, _) { may_evaluate(design, plan, plan.samples, used, asked) }
+  claim if succeeds { is_right_report(design, plan, plan.samples, result.report) }
+  claim if succeeds { has_right_interval(design, plan, result.report) }
+  claim if fails { may_fail(design, plan, plan.samples) }
+  claim (fails :only_one_assignment) == has_nothing_to_compare(design, plan, plan.samples)
+
+  // The report says what it leaves out.
+  claim if succeeds { has_counted_answers(result.rejected, result.undecided) }
+  claim if succeeds { result.fell_short == has_fallen_short(design, plan) }
+
+  // The check is asked before each evaluation that follows the real one, and is obeyed.
+  claim before evaluate(_, _, _) { has_leave_to_evaluate() }
+  claim before is_told_to_stop(told, _) { may_ask_check(design, plan, plan.samples, told) }
+  claim has_obeyed_check()
+  claim if succeeds { result.was_stopped == has_said_stop() }
+  claim if has_said_stop() and is_exact(design, plan) { fails :exact_test_stopped }
+
+  // With no rule, nothing is left out, so the draws never run out.
+  claim has_accepted_all()
   claim if succeeds {
     rejected_evaluations() == 0 and result.fell_short == result.was_stopped
   }
-
-  // A stopped sample has a report, and a stopped exact test has none.
-  spec is_exact = allowed_assignments(design.real).size <= plan.exact_limit
-  claim if has_said_stop() and is_exact { fails :exact_test_stopped }
-  claim if has_said_stop() and not is_exact { succeeds and result.was_stopped }
-
-  // The report is of the evaluations that were made.
-  claim if succeeds { plan.agrees_with_tolerance(result.report) }
-  claim if succeeds { plan.agrees_with_tail(result.report) }
-  claim if succeeds { plan.agrees_with_p_value(result.report) }
-
-  // A design with nothing to compare is refused before anything of the caller's is called.
-  spec is_usable = plan.is_valid() and (is_exact or plan.samples > 0)
-  spec has_others = design.allows_another_assignment()
-  claim if not has_others {
-    fails and evaluate never called and is_told_to_stop never called
-  }
-
-  claim (fails :only_one_assignment) == (is_usable and not has_others)
 
   run_constrained_stoppable(design, plan, plan.samples, _ => :accept, statistic, should_stop)
 }
@@ -416,140 +244,33 @@ export fn run_constrained_stoppable(
   statistic: fn([Label]) -> F64,
   should_stop: fn(Int) -> Bool,
 ) -> StoppableReport fails TestProblem {
-  // Once the check has said stop, nothing is evaluated, and it isn't asked again.
-  claim before evaluate(_, _, _) { not has_said_stop() }
-  claim before is_told_to_stop(_, _) { not has_said_stop() }
+  // Every test promises these.
+  claim before evaluate(used, asked, _) { may_evaluate(design, plan, draw_limit, used, asked) }
+  claim if succeeds { is_right_report(design, plan, draw_limit, result.report) }
+  claim if succeeds { has_right_interval(design, plan, result.report) }
+  claim if fails { may_fail(design, plan, draw_limit) }
+  claim (fails :only_one_assignment) == has_nothing_to_compare(design, plan, draw_limit)
 
-  // It's asked once before each evaluation but the real one's, and told how many of those there
-  // have been. It's asked at no other time.
-  claim before evaluate(_, _, _) { is_told_to_stop.calls.size == evaluate.calls.size }
-  claim before is_told_to_stop(tried, _) {
-    tried == evaluate.calls.size - 1 and tried == is_told_to_stop.calls.size
-  }
+  // The report says what it leaves out.
+  claim if succeeds { has_counted_answers(result.rejected, result.undecided) }
+  claim if succeeds { result.fell_short == has_fallen_short(design, plan) }
 
-  claim is_told_to_stop.calls.size == max(evaluate.calls.size - 1, 0) + Int(has_said_stop())
-
-  // It isn't asked if there's nothing left to do.
-  spec is_exact = allowed_assignments(design.real).size <= plan.exact_limit
-  claim before is_told_to_stop(tried, _) {
-    if is_exact {
-      tried < allowed_assignments(design.real).size - 1
-    } else {
-      tried < draw_limit and tried - rejected_evaluations() < plan.samples
-    }
-  }
-
-  // A sample that's stopped has a report, which says so. Part of an exact test never has one.
+  // The check is asked before each evaluation that follows the real one, and is obeyed.
+  claim before evaluate(_, _, _) { has_leave_to_evaluate() }
+  claim before is_told_to_stop(told, _) { may_ask_check(design, plan, draw_limit, told) }
+  claim has_obeyed_check()
   claim if succeeds { result.was_stopped == has_said_stop() }
-  claim if has_said_stop() and is_exact { fails :exact_test_stopped }
-  claim if has_said_stop() and not is_exact { succeeds and result.fell_short }
+  claim if has_said_stop() and is_exact(design, plan) { fails :exact_test_stopped }
 
-  // Every assignment keeps each block's group counts, and the real one comes first.
-  claim before evaluate(used, asked, _) {
-    identical(used, design) and has_same_counts(asked, design.real)
+  // The other three tests' proofs rely on these. Naming the outcome makes them claims about the end
+  // of the call, which are the only ones that may ask what a callback would answer.
+  claim if (succeeds or fails) and accepts_all(rule) {
+    has_accepted_all() and rejected_evaluations() == 0
   }
 
-  claim before evaluate(_, asked, _) { evaluate called or asked == design.real }
+  claim if (succeeds or fails) and never_stops(should_stop) { not has_said_stop() }
 
-  // An exact test asks about every such assignment, and none twice. It can't fall short.
-  claim if succeeds { (result.report.method == :exact) == is_exact }
-  claim if succeeds and is_exact {
-    every allowed: Assignment {
-      if has_same_counts(allowed, design.real) { evaluate(assignment: allowed) called }
-    }
-  }
-
-  claim before evaluate(_, asked, _) {
-    if is_exact { not evaluate(assignment: asked) called }
-  }
-
-  claim if succeeds and is_exact {
-    design.count() == evaluate.calls.size and not result.fell_short
-  }
-
-  // A sampled test has as many samples as the plan asks for, or else it was stopped or used all its
-  // draws, and says that it fell short.
-  claim if succeeds and not is_exact {
-    draws = evaluate.calls.size - 1
-    samples = draws - rejected_evaluations()
-    draws <= draw_limit
-      and (if result.fell_short {
-        samples < plan.samples and result.was_stopped == (draws < draw_limit)
-      } else {
-        samples == plan.samples
-      })
-  }
-
-  // It never draws past the limit, or once it has its samples.
-  claim before evaluate(_, _, _) {
-    if not is_exact {
-      evaluate.calls.size <= draw_limit
-        and evaluate.calls.size - rejected_evaluations() <= plan.samples
-    }
-  }
-
-  // Each evaluation is either rejected or in the tally, where the undecided ones have failed.
-  claim if succeeds {
-    result.rejected == rejected_evaluations()
-      and result.undecided == undecided_evaluations()
-      and result.report.tally.failed == failed_evaluations()
-      and result.report.tally.total() == evaluate.calls.size - rejected_evaluations()
-  }
-
-  // This tells `run`'s proof that a rule which never rejects leaves nothing out.
-  claim if succeeds { result.rejected == 0 or evaluate returned :rejected }
-
-  // The others are compared with the statistic of the real assignment, which the rule accepted.
-  claim if succeeds {
-    any evaluate(_, asked, _) returned answer {
-      asked == design.real and answer == :accepted(result.report.observed)
-    }
-  }
-
-  // The tolerance and the tail are as they are with no rule, and the p-value is that tail's share.
-  claim if succeeds { plan.agrees_with_tolerance(result.report) }
-  claim if succeeds { plan.agrees_with_tail(result.report) }
-  claim if succeeds { plan.agrees_with_p_value(result.report) }
-
-  // Neither it nor the interval is ever zero. The interval contains it, and equals it in an exact
-  // test.
-  claim if succeeds {
-    (p_value, interval) = (result.report.p_value, result.report.confidence_interval)
-    0.0 < interval.low <= p_value.low <= p_value.high <= interval.high <= 1.0
-  }
-
-  claim if succeeds and is_exact { result.report.confidence_interval == result.report.p_value }
-
-  // A sample's interval is that of the samples that it has, with the whole design's floor.
-  claim if succeeds and not is_exact {
-    tally = result.report.tally
-    (hits, samples) = (tally.extreme() - 1, tally.total() - 1)
-    risk = (1.0 - plan.confidence) / 2.0
-    low = max(binomial.lower_limit(hits, samples, risk), design.smallest_p_value())
-    high = binomial.upper_limit(hits + tally.failed, samples, risk)
-    result.report.confidence_interval.low == plan.reported(min(low, tally.share().low))
-      and result.report.confidence_interval.high == plan.reported(max(high, tally.share().high))
-  }
-
-  // A usable plan that isn't stopped gets a report, if the design allows another assignment, unless
-  // the real one is rejected or its evaluation fails. Any other test is refused before anything of
-  // the caller's is called.
-  spec is_usable = plan.is_valid() and (is_exact or plan.samples > 0) and draw_limit >= plan.samples
-  spec has_others = design.allows_another_assignment()
-  claim if is_usable and has_others and not has_said_stop() {
-    succeeds or (evaluate.calls.size == 1 and rejected_evaluations() + failed_evaluations() == 1)
-  }
-
-  claim if not (is_usable and has_others) { fails and evaluate never called }
-  claim (fails :only_one_assignment) == (is_usable and not has_others)
-
-  plan.validate()
-  method = plan.method_for(design.count()) else fail :too_many_assignments
-  if draw_limit < plan.samples { fail :draw_limit_too_low }
-
-  proof others_are_counted(design)
-  if design.count() == 1 { fail :only_one_assignment }
-
+  method = plan.method_for(design, draw_limit)
   observed = match evaluate(design, design.real, rule, statistic) {
     :rejected => fail :real_assignment_rejected
     :undecided => fail :real_assignment_undecided
@@ -558,10 +279,13 @@ export fn run_constrained_stoppable(
 
   if observed.is_nan() { fail :real_evaluation_failed }
 
-  tie_tolerance = plan.tie_tolerance(observed)
-  is_two_sided = plan.tail == :two_sided
-  compared_tail: SingleTail = if is_two_sided { :greater } else { plan.tail }
-  comparison = Comparison { tail: compared_tail, observed, tie_tolerance }
+  comparison = plan.comparison_with(observed)
+
+  // The real result ties with itself. Saying so here spares the later steps from comparing floats.
+  prove extreme_evaluations(comparison) == 1
+  prove extreme_evaluations(Comparison { ..comparison, tail: :less }) == 1
+  prove failed_evaluations() == 0 and rejected_evaluations() == 0
+
   progress = match method {
     :exact => tally_all(design, comparison, rule, statistic, should_stop)
     :sampled => tally_sample(
@@ -572,19 +296,23 @@ export fn run_constrained_stoppable(
   // The assignments that come first aren't a fair sample.
   if method == :exact and progress.was_stopped { fail :exact_test_stopped }
 
-  (tail, tally) = if is_two_sided {
+  (tail, tally) = if plan.tail == :two_sided {
     smaller_tail(progress.tally)
   } else {
-    (compared_tail, progress.tally)
+    (comparison.tail, progress.tally)
   }
 
   prove tally.tied >= 1 and tally.failed == failed_evaluations()
-  prove tally.total() == evaluate.calls.size - progress.rejected
-  prove tally.extreme() == extreme_evaluations(Comparison { tail, observed, tie_tolerance })
+  prove tally.total() == evaluate.calls.size - rejected_evaluations()
+  prove tally.extreme() == extreme_evaluations(Comparison { ..comparison, tail })
+  prove if plan.tail == :two_sided {
+    greater = extreme_evaluations(Comparison { ..comparison, tail: :greater })
+    less = extreme_evaluations(Comparison { ..comparison, tail: :less })
+    tally.extreme() == min(greater, less) and (tail == :less) == (less < greater)
+  }
 
-  (p_value, confidence_interval) = plan.bounds_for(tally, method, design.smallest_p_value())
   StoppableReport {
-    report: Report { method, observed, tie_tolerance, tail, tally, p_value, confidence_interval },
+    report: plan.report_on(design, method, Comparison { ..comparison, tail }, tally),
     rejected: progress.rejected,
     undecided: progress.undecided,
     fell_short: method == :sampled and tally.total() - 1 < plan.samples,
@@ -592,83 +320,74 @@ export fn run_constrained_stoppable(
   }
 }
 
-spec fn comparison_for(tail: SingleTail, report: Report) -> Comparison {
-  Comparison { tail, observed: report.observed, tie_tolerance: report.tie_tolerance }
-}
-
-// The tolerance is the plan's, or else the default. It's never negative, infinite or NaN.
-spec fn Plan.agrees_with_tolerance(self, report: Report) -> Bool {
-  size = report.observed.abs()
-  by_default = if not size.is_finite() { 0.0 } else if size > 1.0 { 1e-10 * size } else { 1e-10 }
-  report.tie_tolerance == (if @ties_within == 0.0 { by_default } else { @ties_within })
-    and 0.0 <= report.tie_tolerance < F64.infinity()
-}
-
-// The report's tail is the plan's, or for a two-sided test the one with fewer extreme results.
-spec fn Plan.agrees_with_tail(self, report: Report) -> Bool {
-  greater = extreme_evaluations(comparison_for(:greater, report))
-  less = extreme_evaluations(comparison_for(:less, report))
-  smaller: Tail = if less < greater { :less } else { :greater }
-  report.tail == (if @tail == :two_sided { smaller } else { @tail })
-}
-
-// The p-value is that tail's share of the evaluations that weren't rejected. Failures raise the
-// top, whether they're the rule's or the statistic's.
-spec fn Plan.agrees_with_p_value(self, report: Report) -> Bool {
-  extreme = extreme_evaluations(comparison_for(report.tail, report))
-  kept = evaluate.calls.size - rejected_evaluations()
-  report.tally.more_extreme + report.tally.tied == extreme
-    and report.p_value.low == @reported(F64(extreme) / F64(kept))
-    and report.p_value.high == @reported(F64(extreme + failed_evaluations()) / F64(kept))
-}
-
-spec fn doubled(probability: F64) -> F64 { min(2.0 * probability, 1.0) }
-
-// What the plan's test reports for a probability of the tail that it tallied.
-spec fn Plan.reported(self, probability: F64) -> F64 {
-  if @tail == :two_sided { doubled(probability) } else { probability }
-}
-
-spec fn Plan.is_valid(self) -> Bool {
-  @exact_limit >= 0
-    and (@samples == 0 or (@samples > 0 and 0.0 < @confidence < 1.0))
-    and 0.0 <= @ties_within < F64.infinity()
-}
-
-fn Plan.validate(self) fails TestProblem {
-  claim succeeds == @is_valid()
+// Chooses between an exact test and a sample, or refuses the test before any call of the caller's.
+fn Plan.method_for(self, design: Design, draw_limit: Int) -> Method fails TestProblem {
+  claim succeeds == can_start(design, self, draw_limit)
+  claim (fails :only_one_assignment) == has_nothing_to_compare(design, self, draw_limit)
+  claim if succeeds {
+    is_valid(self) and (result == :exact) == is_exact(design, self)
+  }
 
   if @exact_limit < 0 or @samples < 0 { fail :negative_count }
   if @samples > 0 and not (0.0 < @confidence < 1.0) { fail :bad_confidence }
   if not (@ties_within.is_finite() and @ties_within >= 0.0) { fail :bad_tie_tolerance }
+
+  is_within_limit = design.count() is some(count) and count <= @exact_limit
+  if not is_within_limit and @samples == 0 { fail :too_many_assignments }
+  if draw_limit < @samples { fail :draw_limit_too_low }
+
+  proof others_are_counted(design)
+  if design.count() == 1 { fail :only_one_assignment }
+
+  if is_within_limit { :exact } else { :sampled }
 }
 
-// The count is none if it's too large for an Int.
-fn Plan.method_for(self, assignment_count: Int?) -> Method? {
-  if assignment_count is some(count) and count <= @exact_limit { return :exact }
-  if @samples > 0 { :sampled } else { none }
-}
-
-fn Plan.tie_tolerance(self, observed: F64) -> F64 {
-  claim if @is_valid() { 0.0 <= result < F64.infinity() }
-
-  if @ties_within > 0.0 { @ties_within } else { default_tie_tolerance(observed) }
-}
-
-// Returns the p-value and the confidence interval that the plan's test reports for a tail's tally.
-fn Plan.bounds_for(self, tally: Tally, method: Method, floor: F64) -> (Bounds, Bounds) {
-  require tally.tied >= 1, floor > 0.0
-  claim 0.0 < result.1.low <= result.0.low <= result.0.high <= result.1.high <= 1.0
-
-  p_value = tally.share()
-  confidence_interval = match method {
-    :exact => p_value
-    :sampled => sampling_interval(tally, @confidence, floor)
+// A two-sided test tallies :greater, and picks its side at the end.
+fn Plan.comparison_with(self, observed: F64) -> Comparison {
+  require not observed.is_nan()
+  claim identical(result.observed, observed)
+  claim result.tail == (if @tail == :two_sided { :greater } else { @tail })
+  claim if is_valid(self) {
+    is_right_tolerance(self, result.observed, result.tie_tolerance)
   }
 
-  if @tail != :two_sided { return (p_value, confidence_interval) }
-  proof doubling_keeps_order(p_value, confidence_interval)
-  (p_value.doubled(), confidence_interval.doubled())
+  tail: SingleTail = if @tail == :two_sided { :greater } else { @tail }
+  tie_tolerance = if @ties_within > 0.0 { @ties_within } else { default_tie_tolerance(observed) }
+  Comparison { tail, observed, tie_tolerance }
+}
+
+// Works out the p-value and the confidence interval from the tally of the comparison's tail.
+fn Plan.report_on(
+  self,
+  design: Design,
+  method: Method,
+  comparison: Comparison,
+  tally: Tally,
+) -> Report {
+  require tally.tied >= 1
+  claim result.method == method and result.tail == comparison.tail and result.tally == tally
+  claim identical(result.observed, comparison.observed)
+  claim identical(result.tie_tolerance, comparison.tie_tolerance)
+  claim has_right_p_value(self, result) and is_never_zero(result)
+  claim has_right_interval(design, self, result)
+  claim if @tail == :two_sided {
+    is_twice_share(result.p_value, tally.extreme(), tally.failed, tally.total())
+  }
+
+  var p_value = tally.share()
+  var confidence_interval = match method {
+    :exact => p_value
+    :sampled => sampling_interval(tally, @confidence, design.smallest_p_value())
+  }
+
+  if @tail == :two_sided {
+    proof doubling_keeps_order(p_value, confidence_interval)
+    p_value = p_value.doubled()
+    confidence_interval = confidence_interval.doubled()
+  }
+
+  Comparison { tail, observed, tie_tolerance } = comparison
+  Report { method, observed, tie_tolerance, tail, tally, p_value, confidence_interval }
 }
 
 // Returns a confidence interval for the exact p-value, which is known to be at least `floor`. Each

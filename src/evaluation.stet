@@ -28,6 +28,8 @@ pub fn evaluate(
   rule: fn([Label]) -> Answer,
   statistic: fn([Label]) -> F64,
 ) -> Outcome {
+  claim if accepts_all(rule) { result is :accepted(_) }
+
   labels = design.labels(assignment)
   match rule(labels) {
     :reject => :rejected
@@ -37,7 +39,11 @@ pub fn evaluate(
 }
 
 // The only place where a test calls the caller's stop check, so that claims can name those calls.
-pub fn is_told_to_stop(tried: Int, should_stop: fn(Int) -> Bool) -> Bool { should_stop(tried) }
+pub fn is_told_to_stop(tried: Int, should_stop: fn(Int) -> Bool) -> Bool {
+  claim if never_stops(should_stop) { not result }
+
+  should_stop(tried)
+}
 
 // How far a test has got. Its Tally is the part that the p-value is worked out from. AnswerCounts
 // is for counting a rule's answers with no test, so it has no statistic, and nothing can stop it.
@@ -104,6 +110,23 @@ pub spec fn extreme_evaluations(comparison: Comparison) -> Int {
 // True if the caller's check has said stop.
 pub spec fn has_said_stop() -> Bool { is_told_to_stop returned true }
 
+// True if every evaluation so far has got as far as the statistic.
+pub spec fn has_accepted_all() -> Bool {
+  evaluate never returned :rejected and evaluate never returned :undecided
+}
+
+// These two describe what stands in for a missing rule or check. Without the claims that name them,
+// the proof of a test that has none must follow it into both loops, and is only sometimes found.
+pub spec fn accepts_all(rule: fn([Label]) -> Answer) -> Bool {
+  opaque
+  every labels: [Label] { rule(labels) == :accept }
+}
+
+pub spec fn never_stops(should_stop: fn(Int) -> Bool) -> Bool {
+  opaque
+  every tried: Int { not should_stop(tried) }
+}
+
 // True if the check has said go on once for each evaluation, and has said nothing else.
 spec fn has_only_gone_on() -> Bool {
   not has_said_stop() and is_told_to_stop.calls.size == evaluate.calls.size
@@ -115,7 +138,6 @@ spec fn Progress.is_up_to_date(self, comparison: Comparison) -> Bool {
   @tally.tied >= 1
     and @tried() == evaluate.calls.size
     and @rejected == rejected_evaluations()
-    and (@rejected == 0 or evaluate returned :rejected)
     and @undecided == undecided_evaluations()
     and @tally.failed == failed_evaluations()
     and @tally.extreme() == 1 + extreme_evaluations(comparison)
@@ -166,9 +188,13 @@ pub fn tally_all(
 
   claim is_told_to_stop.calls.size == evaluate.calls.size + Int(has_said_stop())
 
+  claim if succeeds and accepts_all(rule) { has_accepted_all() and rejected_evaluations() == 0 }
+  claim if succeeds and never_stops(should_stop) { not has_said_stop() }
+
   var progress = Progress {}, walk = Walk.new(design.real)
   loop {
     invariant progress.is_up_to_date(comparison) and has_only_gone_on()
+    invariant if accepts_all(rule) { has_accepted_all() and progress.rejected == 0 }
     invariant walk.real == design.real
     invariant evaluate.calls.size + Int(walk.has_passed(design.real)) == walk.passed()
     invariant every other: Assignment {
@@ -224,9 +250,13 @@ pub fn tally_sample(
 
   claim is_told_to_stop.calls.size == evaluate.calls.size + Int(has_said_stop())
 
+  claim if succeeds and accepts_all(rule) { has_accepted_all() and rejected_evaluations() == 0 }
+  claim if succeeds and never_stops(should_stop) { not has_said_stop() }
+
   var progress = Progress {}, assignment = copy design.real, rng = random.new(seed)
   while progress.tried() < draw_limit and progress.tried() - progress.rejected < samples {
     invariant progress.is_up_to_date(comparison) and has_only_gone_on()
+    invariant if accepts_all(rule) { has_accepted_all() and progress.rejected == 0 }
     invariant has_same_counts(assignment, design.real)
 
     if is_told_to_stop(progress.tried(), should_stop) { return progress.stopped() }
