@@ -3,6 +3,8 @@
 // A function can't make claims about the calls of its own callback, so `run` makes its claims about
 // `evaluate`. Here a port stands in for each callback. It may give any answer at any time, and
 // these claims see each of its calls, even one that doesn't go through `evaluate`.
+//
+// Each function is here to carry claims, and `f_for_caller` calls `f` with the port's operations.
 
 import ./randtest {
   ConstrainedReport, Plan, Report, StoppableReport, run, run_constrained, run_constrained_stoppable,
@@ -19,31 +21,35 @@ pub port Caller {
   should_stop(tried: Int) -> Bool
 }
 
-// An evaluation is one call, with that assignment's labels, and its answer is used unchanged.
+// An evaluation asks the rule once, and calls the statistic just if it accepts those labels.
 pub fn evaluate_for_caller(design: Design, assignment: Assignment) -> Outcome {
-  claim Caller.statistic.calls.size == 1
+  claim Caller.rule.calls.size == 1
+  claim before Caller.rule(labels) { design.has_labels(assignment, labels) }
+  claim before Caller.statistic(labels) { last Caller.rule(labels) returned :accept }
   claim before Caller.statistic(labels) { design.has_labels(assignment, labels) }
-  claim last Caller.statistic returned answer and identical(Outcome.accepted(answer), result)
+  claim Caller.statistic.calls.size <= 1
+  claim match result {
+    :rejected => Caller.rule returned :reject and Caller.statistic never called
+    :undecided => Caller.rule returned :cannot_tell and Caller.statistic never called
+    :accepted(statistic) => last Caller.statistic returned answer and identical(answer, statistic)
+  }
 
-  evaluate(design, assignment, _ => :accept, labels => Caller.statistic(labels))
+  evaluate(design, assignment, labels => Caller.rule(labels), labels => Caller.statistic(labels))
 }
 
-pub fn test_design(design: Design, plan: Plan) -> Report {
+pub fn run_for_caller(design: Design, plan: Plan) -> Report {
   // Each evaluation is one call, so this leaves no call whose answer `run` doesn't see.
   claim Caller.statistic.calls.size == evaluate.calls.size
   claim if succeeds { Caller.statistic.calls.size == result.tally.total() }
 
   // The statistic only gets the labels of an assignment that keeps each block's group counts.
-  claim before Caller.statistic(labels) {
-    any allowed: Assignment {
-      has_same_counts(allowed, design.real) and design.has_labels(allowed, labels)
-    }
-  }
+  claim before Caller.statistic(labels) { keeps_design(design, labels) }
 
   run(design, plan, labels => Caller.statistic(labels))
 }
 
-pub fn test_trial(trial: Trial, plan: Plan) -> Report {
+// This one starts from the trial's columns, so it covers `Design.new` as well as `run`.
+pub fn run_trial_for_caller(trial: Trial, plan: Plan) -> Report {
   // Every participant gets a label, and the members of a cluster get the same one.
   claim before Caller.statistic(labels) {
     labels.size == trial.labels.size and keeps_together(trial.clusters, labels)
@@ -63,22 +69,11 @@ pub fn test_trial(trial: Trial, plan: Plan) -> Report {
   run(Design.new(trial), plan, labels => Caller.statistic(labels))
 }
 
-// With a rule, an evaluation asks it once, and calls the statistic just if it accepts those labels.
-pub fn evaluate_with_rule(design: Design, assignment: Assignment) -> Outcome {
-  claim Caller.rule.calls.size == 1
-  claim before Caller.rule(labels) { design.has_labels(assignment, labels) }
-  claim before Caller.statistic(labels) { last Caller.rule(labels) returned :accept }
-  claim Caller.statistic.calls.size <= 1
-  claim match result {
-    :rejected => Caller.rule returned :reject and Caller.statistic never called
-    :undecided => Caller.rule returned :cannot_tell and Caller.statistic never called
-    :accepted(statistic) => last Caller.statistic returned answer and identical(answer, statistic)
-  }
-
-  evaluate(design, assignment, labels => Caller.rule(labels), labels => Caller.statistic(labels))
-}
-
-pub fn test_with_rule(design: Design, plan: Plan, draw_limit: Int) -> ConstrainedReport {
+pub fn run_constrained_for_caller(
+  design: Design,
+  plan: Plan,
+  draw_limit: Int,
+) -> ConstrainedReport {
   // Neither is called outside an evaluation.
   claim Caller.rule.calls.size == evaluate.calls.size
   claim Caller.statistic.calls.size
@@ -102,7 +97,7 @@ pub fn test_with_rule(design: Design, plan: Plan, draw_limit: Int) -> Constraine
 }
 
 // The check is asked in one call, with the number that was meant, and its answer is used unchanged.
-pub fn check_for_caller(tried: Int) -> Bool {
+pub fn is_told_to_stop_for_caller(tried: Int) -> Bool {
   claim Caller.should_stop.calls.size == 1
   claim before Caller.should_stop(told) { told == tried }
   claim last Caller.should_stop returned answer and answer == result
@@ -110,7 +105,7 @@ pub fn check_for_caller(tried: Int) -> Bool {
   is_told_to_stop(tried, told => Caller.should_stop(told))
 }
 
-pub fn test_with_check(design: Design, plan: Plan) -> StoppableReport {
+pub fn run_stoppable_for_caller(design: Design, plan: Plan) -> StoppableReport {
   // Once the caller has said stop, nothing of theirs is called again.
   claim before Caller.statistic(_) { not Caller.should_stop returned true }
   claim before Caller.should_stop(_) { not Caller.should_stop returned true }
@@ -118,6 +113,8 @@ pub fn test_with_check(design: Design, plan: Plan) -> StoppableReport {
   // Neither is called except where `run_constrained_stoppable`'s claims see it.
   claim Caller.should_stop.calls.size == is_told_to_stop.calls.size
   claim Caller.statistic.calls.size == evaluate.calls.size
+
+  claim before Caller.statistic(labels) { keeps_design(design, labels) }
 
   // No answer is lost, and the report says whether the caller stopped it.
   claim if succeeds { Caller.statistic.calls.size == result.report.tally.total() }
@@ -131,7 +128,11 @@ pub fn test_with_check(design: Design, plan: Plan) -> StoppableReport {
   )
 }
 
-pub fn test_with_rule_and_check(design: Design, plan: Plan, draw_limit: Int) -> StoppableReport {
+pub fn run_constrained_stoppable_for_caller(
+  design: Design,
+  plan: Plan,
+  draw_limit: Int,
+) -> StoppableReport {
   // Once the caller has said stop, nothing of theirs is called again.
   claim before Caller.rule(_) { not Caller.should_stop returned true }
   claim before Caller.statistic(_) { not Caller.should_stop returned true }
@@ -165,13 +166,14 @@ pub fn ask_for_caller(design: Design, assignment: Assignment) -> Answer {
   ask(design, assignment, labels => Caller.rule(labels))
 }
 
-pub fn count_for_caller(design: Design, limit: Int) -> AnswerCounts {
+pub fn count_accepted_for_caller(design: Design, limit: Int) -> AnswerCounts {
   claim Caller.rule.calls.size == ask.calls.size
   claim before Caller.rule(labels) { keeps_design(design, labels) }
 
   count_accepted(design, limit, labels => Caller.rule(labels))
 }
 
+// True if these are the labels of an assignment that keeps each block's group counts.
 spec fn keeps_design(design: Design, labels: [Label]) -> Bool {
   any allowed: Assignment {
     has_same_counts(allowed, design.real) and design.has_labels(allowed, labels)
