@@ -1,11 +1,10 @@
 import ./src/acceptance { count_accepted }
 import ./src/design { Trial }
+import ./tests/helpers { exactly }
 
 // Fisher's tea tasting: eight cups, four with the milk first, and the taster got them all right.
 fn tea_tasting() -> Design { Design.new(Trial { labels: [1, 1, 1, 1, 0, 0, 0, 0] }) }
 fn cups_right(labels: [Label]) -> F64 { F64(labels[..4].sum()) }
-
-fn exactly(share: F64) -> Bounds { Bounds { low: share, high: share } }
 
 const exact = Plan { tail: :greater, exact_limit: 70 }
 

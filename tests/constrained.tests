@@ -5,8 +5,8 @@ import /src/acceptance { Answer }
 import /src/design { Design, Trial }
 import /src/tally { Bounds, Tail, Tally }
 import ./helpers {
-  accept_if, difference_in_means, exactly, fall_in_pressure, is_about, treated_total,
-  twelve_practices,
+  accept_if, difference_in_means, exactly, fails_for_tenth, fall_in_pressure, is_about, one_treated,
+  rejects_two_and_doubts_one, sampled, treated_total, twelve_practices,
 }
 
 data Calls { rule: Int = 0, statistic: Int = 0 }
@@ -111,8 +111,6 @@ test "a rule gets a label for each patient of a cluster trial" {
   expect from_zero.report.tally == Tally { more_extreme: 6, tied: 2, less_extreme: 320 }
 }
 
-const sampled = Plan { samples: 999, seed: 2027, confidence: 0.99 }
-
 test "drawing stops at the last sample, even if that's the last draw allowed" {
   var calls = Calls {}
   found = test_practices(sampled, each(1223, 30_000, Int.max_value()), edit calls)
@@ -149,18 +147,14 @@ test "a rule that accepts everything changes nothing" {
 
 // One of ten people is treated. The statistic is their number, and fails for the tenth.
 fn test_one_treated(treated: Int, tail: Tail, edit calls: Calls) -> ConstrainedReport {
-  design = Design.new(Trial { labels: List.filled_by(10, i => Int(i + 1 == treated)) })
+  design = one_treated(treated)
   run_counting_calls(
     design,
     Plan { tail, exact_limit: 10 },
     0,
     edit calls,
-    labels => match treated_total(labels) {
-      1 | 2 => :reject
-      3 => :cannot_tell
-      else => :accept
-    },
-    labels => if treated_total(labels) == 10 { F64.nan() } else { F64(treated_total(labels)) },
+    rejects_two_and_doubts_one,
+    fails_for_tenth,
   )
 }
 

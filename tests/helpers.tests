@@ -1,8 +1,11 @@
 // Trials, statistics and comparisons that the worked answers share.
 
+import /randtest { Plan }
 import /src/acceptance { Answer }
 import /src/design { Design, Trial }
 import /src/tally { Bounds }
+
+pub const sampled = Plan { samples: 999, seed: 2027, confidence: 0.99 }
 
 pub fn exactly(share: F64) -> Bounds { Bounds { low: share, high: share } }
 
@@ -22,6 +25,29 @@ pub fn treated_total(labels: [Int]) -> Int {
 pub fn difference_in_means(outcomes: [Int], labels: [Int]) -> F64 {
   treated = List.filled_by(labels.size, i => labels[i] * outcomes[i]).sum()
   F64(treated) / F64(labels.sum()) - F64(outcomes.sum() - treated) / F64(labels.size - labels.sum())
+}
+
+// One of so many people is treated, so `treated_total` is their number.
+pub fn one_treated(treated: Int, people: Size = 10) -> Design {
+  Design.new(Trial { labels: List.filled_by(people, i => Int(i + 1 == treated)) })
+}
+
+// A rule for `one_treated`.
+pub fn rejects_two_and_doubts_one(labels: [Int]) -> Answer {
+  match treated_total(labels) {
+    1 | 2 => :reject
+    3 => :cannot_tell
+    else => :accept
+  }
+}
+
+// A statistic for `one_treated`, which is otherwise the treated person's number.
+pub fn fails_for_tenth(labels: [Int]) -> F64 {
+  if treated_total(labels) == 10 { F64.nan() } else { F64(treated_total(labels)) }
+}
+
+pub fn last_five_treated() -> Design {
+  Design.new(Trial { labels: [0, 0, 0, 0, 0, 1, 1, 1, 1, 1] })
 }
 
 // The trial of hosts/c/example.c.

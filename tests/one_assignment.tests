@@ -6,7 +6,9 @@ import /randtest {
 import /src/acceptance { Answer, AnswerCounts, count_accepted }
 import /src/design { Design, Trial }
 import /src/tally { Tally }
-import ./helpers { accept_if, arms, exactly, practices, regions, treated_total }
+import ./helpers {
+  accept_if, arms, exactly, one_treated, practices, regions, sampled, treated_total,
+}
 
 // Each practice has one label, so as a block it can't change.
 fn practices_as_blocks() -> Design {
@@ -24,8 +26,6 @@ fn statistic(_labels: [Int]) -> F64 { panic("the statistic was called") }
 fn rule(_labels: [Int]) -> Answer { panic("the rule was asked") }
 fn check(_tried: Int) -> Bool { panic("the check was asked") }
 
-const sampled = Plan { samples: 9999, confidence: 0.99 }
-
 test "a design with one assignment can be made and counted" {
   design = practices_as_blocks()
   expect design.count() == 1 and design.count_text() == "1"
@@ -33,15 +33,15 @@ test "a design with one assignment can be made and counted" {
 }
 
 test "every test of it is refused, before anything of the caller's is called" {
-  design = practices_as_blocks()
-  plan = each(Plan { exact_limit: 400 }, sampled)
+  design = each(practices_as_blocks(), Design.new(Trial { labels: [1, 1] }))
+  plan = each(Plan { exact_limit: 1 }, Plan { exact_limit: 400 }, sampled)
   expect run(design, plan, statistic) fails :only_one_assignment
   expect run_stoppable(design, plan, statistic, check) fails :only_one_assignment
-  expect run_constrained(design, plan, 9999, rule, statistic) fails :only_one_assignment
+  expect run_constrained(design, plan, 999, rule, statistic) fails :only_one_assignment
   expect run_constrained_stoppable(
     design,
     plan,
-    9999,
+    999,
     rule,
     statistic,
     check,
@@ -54,7 +54,7 @@ test "a fault in the plan or the draw limit comes first" {
   expect run(design, Plan { ..sampled, confidence: 1.0 }, statistic) fails :bad_confidence
   expect run(design, Plan { ..sampled, ties_within: -1.0 }, statistic) fails :bad_tie_tolerance
   expect run(design, Plan {}, statistic) fails :too_many_assignments
-  expect run_constrained(design, sampled, 9998, rule, statistic) fails :draw_limit_too_low
+  expect run_constrained(design, sampled, 998, rule, statistic) fails :draw_limit_too_low
 }
 
 fn test_two_pairs(labels: [Int]) -> Report {
@@ -77,7 +77,7 @@ test "a trial with one arm, or of one person, is refused" {
 
 test "a rule that accepts only the real assignment doesn't get a design refused" {
   found = run_constrained(
-    Design.new(Trial { labels: List.filled_by(10, i => Int(i + 1 == 8)) }),
+    one_treated(8),
     Plan { tail: :greater, exact_limit: 10 },
     0,
     labels => accept_if(treated_total(labels) == 8),

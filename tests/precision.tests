@@ -2,14 +2,13 @@
 
 import random
 import /randtest { Plan, run }
-import /src/design { Design, Trial }
 import /src/tally { Tally }
+import ./helpers { last_five_treated }
 
 // An exact test of a difference in means, with the last five of ten people treated.
 fn tally_of(outcomes: [F64], ties_within: F64 = 0.0) -> Tally {
-  design = Design.new(Trial { labels: List.filled_by(10, i => Int(i >= 5)) })
   plan = Plan { tail: :greater, exact_limit: 252, ties_within }
-  report = run(design, plan, labels => {
+  report = run(last_five_treated(), plan, labels => {
     var sums = [0.0, 0.0]
     for i, label in labels { sums[label] += outcomes[i] }
     sums[1] / 5.0 - sums[0] / 5.0

@@ -4,9 +4,12 @@ import /randtest {
   Plan, StoppableReport, TestProblem, run, run_constrained_stoppable, run_stoppable,
 }
 import /src/acceptance { Answer }
-import /src/design { Design, Trial }
+import /src/design { Design }
 import /src/tally { Bounds, Tally }
-import ./helpers { accept_if, exactly, fall_in_pressure, is_about, treated_total, twelve_practices }
+import ./helpers {
+  accept_if, exactly, fails_for_tenth, fall_in_pressure, is_about, last_five_treated, one_treated,
+  rejects_two_and_doubts_one, sampled, twelve_practices,
+}
 
 // How often the rule and the statistic were called, and what the check was told.
 data Calls { rule: Int = 0, statistic: Int = 0, told: List<Int> = [] }
@@ -42,8 +45,6 @@ fn run_with_rule(
     },
   )
 }
-
-const sampled = Plan { samples: 999, seed: 2027, confidence: 0.99 }
 
 fn test_practices(plan: Plan, stop_at: Int, edit calls: Calls) -> StoppableReport {
   calls = Calls {}
@@ -104,17 +105,6 @@ test "an exact test that isn't stopped has its usual report" {
   expect found.report == run(twelve_practices(), plan, fall_in_pressure)
 }
 
-test "a design with one assignment leaves nothing to stop" {
-  design = Design.new(Trial { labels: [1, 1] })
-  plan = Plan { exact_limit: 1 }
-  expect run_stoppable(
-    design,
-    plan,
-    _ => 0.0,
-    _ => panic("the check was asked"),
-  ) fails TestProblem.only_one_assignment
-}
-
 fn test_balanced_practices(
   plan: Plan,
   draw_limit: Int,
@@ -155,17 +145,13 @@ fn test_one_treated(
   edit calls: Calls,
 ) -> StoppableReport {
   run_with_rule(
-    Design.new(Trial { labels: List.filled_by(10, i => Int(i + 1 == treated)) }),
+    one_treated(treated),
     plan,
     draw_limit,
     stop_at,
     edit calls,
-    labels => match treated_total(labels) {
-      1 | 2 => :reject
-      3 => :cannot_tell
-      else => :accept
-    },
-    labels => if treated_total(labels) == 10 { F64.nan() } else { F64(treated_total(labels)) },
+    rejects_two_and_doubts_one,
+    fails_for_tenth,
   )
 }
 
@@ -184,7 +170,7 @@ test "a stopped two-sided sample picks its tail from the answers that it has" {
   first_results = [5.0, 1.0]
   var asked = 0, evaluated = 0
   found = run_constrained_stoppable(
-    Design.new(Trial { labels: [0, 0, 0, 0, 0, 1, 1, 1, 1, 1] }),
+    last_five_treated(),
     Plan { samples: 99, confidence: 0.9 },
     99,
     _ => {

@@ -3,8 +3,7 @@
 import /randtest { Plan, Report, run }
 import /src/design { Design, Trial }
 import /src/tally { Bounds, Tally }
-
-fn exactly(share: F64) -> Bounds { Bounds { low: share, high: share } }
+import ./helpers { exactly, one_treated, treated_total }
 
 fn arm_total(outcomes: [Int], labels: [Int], arm: Int) -> F64 {
   var total = 0
@@ -65,13 +64,12 @@ test "a risk ratio of a third is significant" {
 }
 
 // One person is treated, and the statistic is their outcome. People are numbered from 1.
-fn test_one_treated(outcomes: [F64], treated: Int) -> Report {
-  design = Design.new(Trial { labels: List.filled_by(outcomes.size, i => Int(i + 1 == treated)) })
-  run(design, exact, labels => outcomes[labels.find(1) else panic("nobody was treated")])
+fn test_outcome_of(outcomes: [F64], treated: Int) -> Report {
+  run(one_treated(treated, outcomes.size), exact, labels => outcomes[treated_total(labels) - 1])
 }
 
 test "equal tails are reported as greater, and doubling stops at 1" {
-  report = test_one_treated([1.0, 2.0, 2.0, 2.0, 3.0], 2)
+  report = test_outcome_of([1.0, 2.0, 2.0, 2.0, 3.0], 2)
   expect report.tail == :greater
   expect report.tally == Tally { more_extreme: 1, tied: 3, less_extreme: 1 }
   expect report.p_value == exactly(1.0)
@@ -82,13 +80,13 @@ fn numbers_to_ten(failures: Int) -> List<F64> {
 }
 
 test "failures count in neither tail, and widen the doubled bounds" {
-  report = test_one_treated(numbers_to_ten(failures: 1), 8)
+  report = test_outcome_of(numbers_to_ten(failures: 1), 8)
   expect report.tail == :greater
   expect report.tally == Tally { more_extreme: 1, tied: 1, less_extreme: 7, failed: 1 }
   expect report.p_value == Bounds { low: 0.4, high: 0.6 }
   expect report.confidence_interval == report.p_value
 
-  capped = test_one_treated(numbers_to_ten(failures: 3), 4)
+  capped = test_outcome_of(numbers_to_ten(failures: 3), 4)
   expect capped.p_value == Bounds { low: 0.8, high: 1.0 }
   expect capped.confidence_interval == capped.p_value
 }

@@ -4,12 +4,12 @@
 import /randtest { Plan, Report, run }
 import /src/design { Design, Trial }
 import /src/tally { Bounds, Tail, Tally }
-import ./helpers { difference_in_means, exactly, treated_total }
+import ./helpers { difference_in_means, exactly, last_five_treated, one_treated, treated_total }
 
 // The first of five people was treated.
 fn test_infinite_result(tail: Tail) -> Report {
   answers = [F64.infinity(), F64.infinity(), 3.0, -F64.infinity(), F64.nan()]
-  design = Design.new(Trial { labels: [1, 0, 0, 0, 0] })
+  design = one_treated(1, people: 5)
   run(design, Plan { tail, exact_limit: 5 }, labels => answers[treated_total(labels) - 1])
 }
 
@@ -41,8 +41,7 @@ test "controls who share an id that means \"no cluster\" are one cluster" {
 
 test "the default tolerance makes false ties for a very large total" {
   (added, tied) = each((0.0, 1), (1e10, 19))
-  design = Design.new(Trial { labels: [0, 0, 0, 0, 0, 1, 1, 1, 1, 1] })
-  report = run(design, Plan { exact_limit: 252 }, labels => {
+  report = run(last_five_treated(), Plan { exact_limit: 252 }, labels => {
     F64(treated_total(labels)) + added * F64(labels.sum())
   })
 
