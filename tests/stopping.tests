@@ -1,73 +1,22 @@
 // Checks tests that have a stop check against worked answers.
 
-import /randtest {
-  Plan, StoppableReport, TestProblem, run, run_constrained_stoppable, run_stoppable,
-}
+import /randtest { Plan, StoppableReport, TestProblem, run, run_constrained_stoppable }
 import /src/acceptance { Answer }
-import /src/design { Design }
 import /src/tally { Bounds, Tally }
 import ./helpers {
-  accept_if, exactly, fails_for_tenth, fall_in_pressure, is_about, last_five_treated, one_treated,
-  rejects_two_and_doubts_one, sampled, twelve_practices,
+  exactly, fall_in_pressure, is_about, last_five_treated, sampled, twelve_practices,
 }
+import ./study { Calls, Diary, FakeDiary, calls, one_of_ten_study, practices_study }
 
-// How often the rule and the statistic were called, and what the check was told.
-data Calls { rule: Int = 0, statistic: Int = 0, told: List<Int> = [] }
+with Diary = FakeDiary {}
 
 fn first_numbers(count: Size) -> List<Int> { List.filled_by(count, i => i) }
-
-// Runs a test whose check says stop when it's told `stop_at`.
-fn run_with_rule(
-  design: Design,
-  plan: Plan,
-  draw_limit: Int,
-  stop_at: Int,
-  edit calls: Calls,
-  rule: fn([Int]) -> Answer,
-  statistic: fn([Int]) -> F64,
-) -> StoppableReport {
-  calls = Calls {}
-  run_constrained_stoppable(
-    design,
-    plan,
-    draw_limit,
-    labels => {
-      calls.rule += 1
-      rule(labels)
-    },
-    labels => {
-      calls.statistic += 1
-      statistic(labels)
-    },
-    tried => {
-      calls.told.push(tried)
-      tried == stop_at
-    },
-  )
-}
-
-fn test_practices(plan: Plan, stop_at: Int, edit calls: Calls) -> StoppableReport {
-  calls = Calls {}
-  run_stoppable(
-    twelve_practices(),
-    plan,
-    labels => {
-      calls.statistic += 1
-      fall_in_pressure(labels)
-    },
-    tried => {
-      calls.told.push(tried)
-      tried == stop_at
-    },
-  )
-}
 
 const long = Plan { ..sampled, samples: 9999 }
 
 test "a stopped sample reports on the draws that it has tried" {
-  var calls = Calls {}
-  found = test_practices(long, 500, edit calls)
-  expect calls == Calls { statistic: 501, told: first_numbers(501) }
+  found = practices_study().with_check(long, 500)
+  expect calls() == Calls { statistic: 501, told: first_numbers(501) }
   expect found.was_stopped and found.fell_short and found.rejected == 0 and found.undecided == 0
   expect found.report.tail == :greater
   expect found.report.tally == Tally { more_extreme: 9, tied: 3, less_extreme: 489 }
@@ -76,18 +25,16 @@ test "a stopped sample reports on the draws that it has tried" {
 }
 
 test "the check isn't asked after the last sample" {
-  var calls = Calls {}
-  found = test_practices(long, 9999, edit calls)
-  expect calls == Calls { statistic: 10_000, told: first_numbers(9999) }
+  found = practices_study().with_check(long, 9999)
+  expect calls() == Calls { statistic: 10_000, told: first_numbers(9999) }
   expect not found.was_stopped and not found.fell_short
   expect found.report.tally == Tally { more_extreme: 136, tied: 20, less_extreme: 9844 }
   expect found.report.p_value == exactly(0.0312)
 }
 
 test "a sample that's stopped before its first draw rules nothing out" {
-  var calls = Calls {}
-  found = test_practices(long, 0, edit calls)
-  expect calls == Calls { statistic: 1, told: [0] }
+  found = practices_study().with_check(long, 0)
+  expect calls() == Calls { statistic: 1, told: [0] }
   expect found.was_stopped and found.fell_short
   expect found.report.tally == Tally { tied: 1 } and found.report.p_value == exactly(1.0)
   expect found.report.confidence_interval == Bounds { low: 0.005, high: 1.0 }
@@ -95,9 +42,8 @@ test "a sample that's stopped before its first draw rules nothing out" {
 
 test "an exact test that isn't stopped has its usual report" {
   plan = Plan { exact_limit: 400 }
-  var calls = Calls {}
-  found = test_practices(plan, -1, edit calls)
-  expect calls == Calls { statistic: 400, told: first_numbers(399) }
+  found = practices_study().with_check(plan, -1)
+  expect calls() == Calls { statistic: 400, told: first_numbers(399) }
   expect found.report.method == :exact and not found.was_stopped and not found.fell_short
   expect found.report.tail == :greater
   expect found.report.tally == Tally { more_extreme: 6, tied: 1, less_extreme: 393 }
@@ -105,60 +51,23 @@ test "an exact test that isn't stopped has its usual report" {
   expect found.report == run(twelve_practices(), plan, fall_in_pressure)
 }
 
-fn test_balanced_practices(
-  plan: Plan,
-  draw_limit: Int,
-  stop_at: Int,
-  edit calls: Calls,
-) -> StoppableReport {
-  run_with_rule(
-    twelve_practices(),
-    plan,
-    draw_limit,
-    stop_at,
-    edit calls,
-    labels => accept_if(11 <= labels.sum() <= 13),
-    fall_in_pressure,
-  )
-}
-
 test "a stopped sample reports what one that ran out of draws there would" {
-  var calls = Calls {}
-  found = test_balanced_practices(sampled, 30_000, 999, edit calls)
-  expect calls == Calls { rule: 1000, statistic: 823, told: first_numbers(1000) }
+  found = practices_study().with_rule_and_check(sampled, 30_000, 999)
+  expect calls() == Calls { rule: 1000, statistic: 823, told: first_numbers(1000) }
   expect found.was_stopped and found.fell_short and found.rejected == 177
   expect found.report.tally == Tally { more_extreme: 8, tied: 6, less_extreme: 809 }
   expect found.report.p_value == exactly(28.0 / 823.0)
   expect is_about(found.report.confidence_interval, 0.013630, 0.061565)
 
-  expect test_balanced_practices(sampled, 999, 999, edit calls)
+  expect practices_study().with_rule_and_check(sampled, 999, 999)
     == StoppableReport { ..found, was_stopped: false }
-  expect calls == Calls { rule: 1000, statistic: 823, told: first_numbers(999) }
-}
-
-// One of ten people is treated. The statistic is their number, and fails for the tenth.
-fn test_one_treated(
-  treated: Int,
-  plan: Plan,
-  draw_limit: Int,
-  stop_at: Int,
-  edit calls: Calls,
-) -> StoppableReport {
-  run_with_rule(
-    one_treated(treated),
-    plan,
-    draw_limit,
-    stop_at,
-    edit calls,
-    rejects_two_and_doubts_one,
-    fails_for_tenth,
-  )
+  expect calls() == Calls { rule: 1000, statistic: 823, told: first_numbers(999) }
 }
 
 test "the check is told of rejected and undecided draws, and a stopped report keeps them" {
-  var calls = Calls {}
-  found = test_one_treated(8, Plan { ..sampled, tail: :greater }, 5000, 200, edit calls)
-  expect calls == Calls { rule: 201, statistic: 146, told: first_numbers(201) }
+  plan = Plan { ..sampled, tail: :greater }
+  found = one_of_ten_study(8).with_rule_and_check(plan, 5000, 200)
+  expect calls() == Calls { rule: 201, statistic: 146, told: first_numbers(201) }
   expect found.was_stopped and found.fell_short and found.rejected == 38 and found.undecided == 17
   expect found.report.tally == Tally { more_extreme: 19, tied: 26, less_extreme: 81, failed: 37 }
   expect found.report.p_value == Bounds { low: 45.0 / 163.0, high: 82.0 / 163.0 }
@@ -199,15 +108,10 @@ test "a test that's refused never asks the check" {
     (8, 998, TestProblem.draw_limit_too_low, Calls {}),
   )
 
-  var calls = Calls {}
-  _ = test_one_treated(
-    treated,
-    Plan { ..sampled, tail: :greater },
-    draw_limit,
-    0,
-    edit calls,
-  ) catch TestProblem(refusal) {
-    expect refusal == problem and calls == expected
+  plan = Plan { ..sampled, tail: :greater }
+  study = one_of_ten_study(treated)
+  _ = study.with_rule_and_check(plan, draw_limit, 0) catch TestProblem(refusal) {
+    expect refusal == problem and calls() == expected
     return
   }
 
@@ -216,24 +120,18 @@ test "a test that's refused never asks the check" {
 
 // The real assignment is skipped when its turn comes.
 test "an exact test asks the check before each assignment but the real one" {
-  var calls = Calls {}
-  found = test_one_treated(each(4..10), Plan { exact_limit: 10 }, 0, 9, edit calls)
-  expect calls == Calls { rule: 10, statistic: 7, told: first_numbers(9) }
+  found = one_of_ten_study(each(4..10)).with_rule_and_check(Plan { exact_limit: 10 }, 0, 9)
+  expect calls() == Calls { rule: 10, statistic: 7, told: first_numbers(9) }
   expect not found.was_stopped and not found.fell_short
 }
 
 test "an exact test that's stopped ends at once, with no p-value" {
   plan = Plan { exact_limit: 400, samples: each(0, 999) }
   stop_at = each(0, 1, 200, 398)
-  var calls = Calls {}
-  expect test_balanced_practices(
-    plan,
-    999,
-    stop_at,
-    edit calls,
-  ) fails TestProblem.exact_test_stopped
-  expect calls.rule == 1 + stop_at and calls.told == first_numbers(1 + stop_at)
+  study = practices_study()
+  expect study.with_rule_and_check(plan, 999, stop_at) fails TestProblem.exact_test_stopped
+  expect calls().rule == 1 + stop_at and calls().told == first_numbers(1 + stop_at)
 
-  expect test_practices(plan, stop_at, edit calls) fails TestProblem.exact_test_stopped
-  expect calls == Calls { statistic: 1 + stop_at, told: first_numbers(1 + stop_at) }
+  expect study.with_check(plan, stop_at) fails TestProblem.exact_test_stopped
+  expect calls() == Calls { statistic: 1 + stop_at, told: first_numbers(1 + stop_at) }
 }
