@@ -3,12 +3,14 @@
 
 import random { Rng }
 import /randtest {
-  ConstrainedReport, Plan, Report, StoppableReport, TestProblem, run, run_constrained,
-  run_constrained_stoppable, run_stoppable,
+  ConstrainedReport, Plan, Report, StoppableReport, TestProblem, run, run_stoppable,
 }
 import /src/acceptance { Answer, AnswerCounts, count_accepted }
 import /src/design { Design, Trial }
 import /src/tally { Bounds, Tail }
+import ./study { Call, Diary, FakeDiary, Study, given_to_rule, given_to_statistic }
+
+with Diary = FakeDiary {}
 
 const arms = 3
 
@@ -315,26 +317,14 @@ fn given(answer: Answer, rule: Rule, assignments: [List<Int>]) -> List<List<Int>
   assignments.filter(labels => rule[labels] == answer)
 }
 
-// A constrained test's report, and what its rule and its statistic were given.
-data Trace { found: ConstrainedReport, asked: List<List<Int>>, evaluated: List<List<Int>> }
+fn answer_of(rule: Rule, labels: [Int]) -> Answer {
+  rule.get(labels) else panic("the design doesn't allow that")
+}
 
-fn run_with_rule(people: [Person], plan: Plan, draw_limit: Int, rule: Rule) -> Trace {
-  var asked = List<List<Int>>(), evaluated = List<List<Int>>()
-  found = run_constrained(
-    design_of(people),
-    plan,
-    draw_limit,
-    labels => {
-      asked.push(copy labels)
-      rule.get(labels) else panic("the design doesn't allow that")
-    },
-    labels => {
-      evaluated.push(copy labels)
-      F64(score(people, labels))
-    },
-  )
+fn statistic_of(people: [Person], labels: [Int]) -> F64 { F64(score(people, labels)) }
 
-  Trace { found, asked, evaluated }
+fn study_of(people: [Person], rule: Rule) -> Study {
+  Study { design: design_of(people), rule: answer_of(rule, _), statistic: statistic_of(people, _) }
 }
 
 test "counting asks a rule about each assignment once, and adds up its answers" (seed: u64) {
@@ -345,7 +335,7 @@ test "counting asks a rule about each assignment once, and adds up its answers" 
   rule[people.map(person => person.label)] = each(Answer.all)
   counts = count_accepted(design_of(people), allowed.size, labels => {
     asked.push(copy labels)
-    rule.get(labels) else panic("the design doesn't allow that")
+    answer_of(rule, labels)
   })
 
   expect asked.sorted() == allowed
@@ -360,7 +350,8 @@ test "an exact test asks the rule about each assignment, and evaluates the accep
   people = make_people(seed)
   allowed = all_allowed(people)
   rule = make_rule(people, seed, Answer.all)
-  Trace { found, asked, evaluated } = run_with_rule(people, Plan { exact_limit: 1000 }, 0, rule)
+  found = study_of(people, rule).with_rule(Plan { exact_limit: 1000 }, 0)
+  (asked, evaluated) = (given_to_rule(), given_to_statistic())
   expect asked[0] == people.map(person => person.label) and asked.sorted() == allowed
   expect evaluated == given(:accept, rule, asked)
   expect found.rejected == given(:reject, rule, allowed).size
@@ -378,7 +369,7 @@ test "a constrained p-value is the model's, and is as rarely small as it should 
   accepted = given(:accept, rule, all_allowed(people))
   p_values = accepted.map(real => {
     trial = List.filled_by(people.size, i => Person { ..people[i], label: real[i] })
-    p_value = run_with_rule(trial, Plan { tail, exact_limit: 1000 }, 0, rule).found.report.p_value
+    p_value = study_of(trial, rule).with_rule(Plan { tail, exact_limit: 1000 }, 0).report.p_value
     expect p_value.low == p_value_among(accepted, trial, tail) and p_value.high == p_value.low
     p_value.low
   })
@@ -402,7 +393,8 @@ test "a constrained sample is a plain one's draws, less the rejected" (seed: u64
     if kept.size == 1 + plan.samples { break }
   }
 
-  Trace { found, asked, evaluated } = run_with_rule(people, plan, draw_limit, rule)
+  found = study_of(people, rule).with_rule(plan, draw_limit)
+  (asked, evaluated) = (given_to_rule(), given_to_statistic())
   expect asked == expected and evaluated == given(:accept, rule, expected)
   expect found.rejected == expected.size - kept.size
   expect found.undecided == given(:cannot_tell, rule, expected).size
@@ -434,8 +426,8 @@ test "the bounds hold what they would have been, however the undecided were deci
 
   plan = Plan { tail, exact_limit: each(0, 1000), samples: 20, seed }
   draw_limit = each(20, 30, 1000)
-  report = run_with_rule(people, plan, draw_limit, rule).found.report
-  whole = run_with_rule(people, plan, draw_limit, decided).found.report
+  report = study_of(people, rule).with_rule(plan, draw_limit).report
+  whole = study_of(people, decided).with_rule(plan, draw_limit).report
   expect contains(report.p_value, whole.p_value)
   expect contains(report.confidence_interval, whole.confidence_interval)
 }
@@ -446,57 +438,13 @@ test "a constrained sample favors no accepted assignment" {
   people = make_people(seed)
   rule = make_rule(people, seed, [:accept, :reject])
   accepted = given(:accept, rule, all_allowed(people))
-  trace = run_with_rule(people, Plan { samples: 400 * accepted.size, seed }, 1_000_000, rule)
+  _ = study_of(people, rule).with_rule(Plan { samples: 400 * accepted.size, seed }, 1_000_000)
+  evaluated = given_to_statistic()
 
   // The standard deviation is under 20.
   for labels in accepted {
-    expect 320 <= trace.evaluated[1..].count(seen => seen == labels) <= 480
+    expect 320 <= evaluated[1..].count(seen => seen == labels) <= 480
   }
-}
-
-// A call of one of the caller's functions.
-type Call = rule(List<Int>) | statistic(List<Int>) | check(Int)
-
-// Closures can't share a list, so they put their calls in order here.
-port Diary {
-  note(call: Call)
-  take_calls() -> List<Call>
-}
-
-type FakeDiary { calls: List<Call> = [] }
-
-FakeDiary is Diary {
-  fn note(edit self, call: Call) { @calls.push(call) }
-  fn take_calls(edit self) -> List<Call> { replace(edit @calls, []) }
-}
-
-with Diary = FakeDiary {}
-
-// Runs a test whose check says stop when it's told `stop_at`, and would say go on if asked again.
-fn run_with_check(
-  people: [Person],
-  plan: Plan,
-  draw_limit: Int,
-  rule: Rule,
-  stop_at: Int,
-) -> StoppableReport {
-  run_constrained_stoppable(
-    design_of(people),
-    plan,
-    draw_limit,
-    labels => {
-      Diary.note(:rule(copy labels))
-      rule.get(labels) else panic("the design doesn't allow that")
-    },
-    labels => {
-      Diary.note(:statistic(copy labels))
-      F64(score(people, labels))
-    },
-    tried => {
-      Diary.note(:check(tried))
-      tried == stop_at
-    },
-  )
 }
 
 // The calls of a test with a check, given the assignments that it would ask about with none.
@@ -518,16 +466,18 @@ test "a test that's never stopped makes the calls of one with no check, and has 
 ) {
   people = make_people(seed)
   rule = make_rule(people, seed, Answer.all)
+  study = study_of(people, rule)
   plan = Plan { tail, exact_limit: each(0, 1000), samples: 12, seed }
   draw_limit = each(12, 100)
-  Trace { found, asked, .. } = run_with_rule(people, plan, draw_limit, rule)
+  found = study.with_rule(plan, draw_limit)
+  asked = given_to_rule()
   ConstrainedReport { report, rejected, undecided, fell_short } = found
 
   // This check would say stop if it were asked once more.
   stop_at = asked.size - 1
-  expect run_with_check(people, plan, draw_limit, rule, stop_at)
+  expect study.with_rule_and_check(plan, draw_limit, stop_at)
     == StoppableReport { report, rejected, undecided, fell_short, was_stopped: false }
-  expect Diary.take_calls() == calls_until(stop_at, rule, asked)
+  expect Diary.entries() == calls_until(stop_at, rule, asked)
 
   plain = run(design_of(people), plan, labels => F64(score(people, labels)))
   expect run_stoppable(design_of(people), plan, labels => F64(score(people, labels)), _ => false)
@@ -546,12 +496,14 @@ test "wherever a sample is stopped, it ends at once and reports on its draws so 
 ) {
   people = make_people(seed)
   rule = make_rule(people, seed, Answer.all)
+  study = study_of(people, rule)
   plan = Plan { tail, samples: 8, seed }
   draw_limit = each(8, 100)
-  asked = run_with_rule(people, plan, draw_limit, rule).asked
+  _ = study.with_rule(plan, draw_limit)
+  asked = given_to_rule()
   for stop_at in 0..asked.size - 1 {
-    found = run_with_check(people, plan, draw_limit, rule, stop_at)
-    expect Diary.take_calls() == calls_until(stop_at, rule, asked)
+    found = study.with_rule_and_check(plan, draw_limit, stop_at)
+    expect Diary.entries() == calls_until(stop_at, rule, asked)
     expect found.was_stopped and found.fell_short
 
     tried = asked[1..1 + stop_at]
@@ -563,7 +515,7 @@ test "wherever a sample is stopped, it ends at once and reports on its draws so 
     if samples == 0 {
       expect found.report.p_value.low == 1.0 and found.report.confidence_interval.high == 1.0
     } else {
-      expect found.report == run_with_rule(people, Plan { ..plan, samples }, 100, rule).found.report
+      expect found.report == study.with_rule(Plan { ..plan, samples }, 100).report
     }
   }
 }
@@ -571,11 +523,13 @@ test "wherever a sample is stopped, it ends at once and reports on its draws so 
 test "wherever an exact test is stopped, it ends at once with no report" (seed: u64) {
   people = make_people(seed)
   rule = make_rule(people, seed, Answer.all)
+  study = study_of(people, rule)
   plan = Plan { exact_limit: 1000 }
-  asked = run_with_rule(people, plan, 0, rule).asked
+  _ = study.with_rule(plan, 0)
+  asked = given_to_rule()
   for stop_at in 0..asked.size - 1 {
-    expect run_with_check(people, plan, 0, rule, stop_at) fails TestProblem.exact_test_stopped
-    expect Diary.take_calls() == calls_until(stop_at, rule, asked)
+    expect study.with_rule_and_check(plan, 0, stop_at) fails TestProblem.exact_test_stopped
+    expect Diary.entries() == calls_until(stop_at, rule, asked)
   }
 }
 
@@ -589,9 +543,9 @@ test "a design is refused for having one assignment just when the model finds no
 
   rule = make_rule(people, seed, each([Answer.reject], [:accept]))
   plan = Plan { exact_limit: each(0, 1000), samples: 12, seed }
-  _ = run_with_check(people, plan, 12, rule, -1) catch TestProblem(refusal) {
+  _ = study_of(people, rule).with_rule_and_check(plan, 12, -1) catch TestProblem(refusal) {
     expect refusal == :only_one_assignment and allowed.size == 1
-    expect Diary.take_calls().is_empty()
+    expect Diary.entries().is_empty()
     return
   }
 

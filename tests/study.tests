@@ -91,6 +91,15 @@ pub FakeDiary is Diary {
   fn entries(self) -> List<Call> { @noted }
 }
 
+// Returns the labels that the latest test gave to the rule.
+pub fn given_to_rule() -> List<List<Int>> {
+  Diary.entries().filter_map(call => if call is :rule(labels) { copy labels } else { none })
+}
+
+pub fn given_to_statistic() -> List<List<Int>> {
+  Diary.entries().filter_map(call => if call is :statistic(labels) { copy labels } else { none })
+}
+
 // How often the rule and the statistic were called, and what the check was told.
 pub data Calls { rule: Int = 0, statistic: Int = 0, told: List<Int> = [] }
 
