@@ -13,6 +13,10 @@ pub fn is_about(bounds: Bounds, low: F64, high: F64) -> Bool {
   (bounds.low - low).abs() < 5e-7 and (bounds.high - high).abs() < 5e-7
 }
 
+pub fn contains(outer: Bounds, inner: Bounds) -> Bool {
+  outer.low <= inner.low and inner.high <= outer.high
+}
+
 pub fn accept_if(condition: Bool) -> Answer {
   if condition { :accept } else { :reject }
 }
