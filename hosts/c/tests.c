@@ -1,52 +1,15 @@
 // Tests the built library through its C interface.
 
-#define _GNU_SOURCE  // For feenableexcept.
-#undef NDEBUG
-#include <assert.h>
+#include "tests/shared.h"
+
 #include <fenv.h>
 #include <float.h>
-#include <math.h>
 #include <pthread.h>
 #include <signal.h>
-#include <stdbool.h>
 #include <stdio.h>
 #include <stdlib.h>
-#include <string.h>
 #include <sys/wait.h>
 #include <unistd.h>
-
-#include "randtest.h"
-
-#define COLUMN(...) {(int64_t[]){__VA_ARGS__}, sizeof((int64_t[]){__VA_ARGS__}) / sizeof(int64_t)}
-
-// Compares a text from the library, and frees it.
-static void expect_text(randtest_Text text, const char *expected) {
-  assert(text.size == strlen(expected) && memcmp(text.data, expected, text.size) == 0);
-  randtest_drop_Text(&text);
-}
-
-static randtest_Design design_of(randtest_Trial trial) {
-  randtest_DesignOrDesignProblem made = randtest_Design_new(&trial);
-  assert(made.kind == randtest_DesignOrDesignProblem_ok);
-  return made.ok;
-}
-
-static void a_split_cluster_is_refused(void) {
-  randtest_Trial trial = {.labels = COLUMN(0, 1, 1), .uses_clusters = true, .clusters = COLUMN(7, 7, 8)};
-  randtest_DesignOrDesignProblem made = randtest_Design_new(&trial);
-  assert(made.kind == randtest_DesignOrDesignProblem_failed);
-  assert(made.failed.kind == randtest_DesignProblem_cluster_has_mixed_labels);
-  expect_text(randtest_DesignProblem_message(&made.failed), "cluster 7 has more than one label");
-}
-
-// The trial of example.c.
-enum { PATIENTS = 24 };
-static const int64_t region[PATIENTS] = {
-    1, 1, 1, 1, 1, 1, 1, 1, 1, 1, 1, 1, 2, 2, 2, 2, 2, 2, 2, 2, 2, 2, 2, 2};
-static const int64_t practice[PATIENTS] = {
-    1, 1, 1, 2, 2, 3, 4, 4, 5, 5, 6, 6, 7, 7, 8, 8, 8, 9, 10, 10, 11, 11, 12, 12};
-static const int64_t arm[PATIENTS] = {
-    1, 1, 1, 0, 0, 1, 0, 0, 1, 1, 0, 0, 0, 0, 1, 1, 1, 0, 1, 1, 0, 0, 1, 1};
 
 static randtest_DesignProblem refusal_of(randtest_Trial trial) {
   randtest_DesignOrDesignProblem made = randtest_Design_new(&trial);
@@ -54,12 +17,17 @@ static randtest_DesignProblem refusal_of(randtest_Trial trial) {
   return made.failed;
 }
 
-static void a_column_without_its_size_is_refused(void) {
+static void a_split_cluster_is_refused(void) {
   randtest_DesignProblem problem = refusal_of((randtest_Trial){
-      .labels = {arm, PATIENTS},
-      .uses_strata = true, .strata = {region, PATIENTS},
-      .uses_clusters = true, .clusters = {practice},
-  });
+      .labels = COLUMN(0, 1, 1), .uses_clusters = true, .clusters = COLUMN(7, 7, 8)});
+  assert(problem.kind == randtest_DesignProblem_cluster_has_mixed_labels);
+  expect_text(randtest_DesignProblem_message(&problem), "cluster 7 has more than one label");
+}
+
+static void a_column_without_its_size_is_refused(void) {
+  randtest_Trial trial = twelve_practices();
+  trial.clusters.size = 0;  // This is what C makes of `.clusters = {practice}`.
+  randtest_DesignProblem problem = refusal_of(trial);
   assert(problem.kind == randtest_DesignProblem_column_named_but_empty);
   assert(problem.column_named_but_empty == randtest_Column_clusters);
   expect_text(randtest_DesignProblem_message(&problem),
@@ -67,8 +35,8 @@ static void a_column_without_its_size_is_refused(void) {
 }
 
 static void a_column_without_its_name_is_refused(void) {
-  randtest_Trial trial = {
-      .labels = {arm, PATIENTS}, .strata = {region, PATIENTS}, .clusters = {practice, PATIENTS}};
+  randtest_Trial trial = twelve_practices();
+  trial.uses_strata = trial.uses_clusters = false;
   randtest_DesignProblem problem = refusal_of(trial);
   assert(problem.kind == randtest_DesignProblem_column_given_but_not_named);
   assert(problem.column_given_but_not_named == randtest_Column_strata);
@@ -93,24 +61,6 @@ static void assignments_are_counted(void) {
   randtest_drop_Design(&design);
 }
 
-// Fisher's tea tasting: eight cups, four with the milk first, and the taster got them all right.
-static randtest_Design tea_tasting(void) {
-  return design_of((randtest_Trial){.labels = COLUMN(1, 1, 1, 1, 0, 0, 0, 0)});
-}
-
-struct taster {
-  int calls;
-  int failing_score;  // The statistic fails when it would be this.
-};
-
-static double cups_right(void *context, randtest_IntSlice labels) {
-  struct taster *taster = context;
-  assert(labels.size == 8);
-  taster->calls++;
-  int64_t score = labels.data[0] + labels.data[1] + labels.data[2] + labels.data[3];
-  return score == taster->failing_score ? NAN : (double)score;
-}
-
 static void an_exact_test_reports_failed_evaluations(void) {
   randtest_Design design = tea_tasting();
   randtest_Plan plan = {.tail = randtest_Tail_greater, .exact_limit = 70};
@@ -127,13 +77,6 @@ static void an_exact_test_reports_failed_evaluations(void) {
   expect_text(randtest_TestProblem_message(result.failed),
               "the statistic failed on the real assignment");
   randtest_drop_Design(&design);
-}
-
-// Gives the next of a list of answers, whatever the labels are.
-static double next_answer(void *context, randtest_IntSlice labels) {
-  (void)labels;
-  const double **answer = context;
-  return *(*answer)++;
 }
 
 static void a_sampled_test_reports_failed_evaluations(void) {
@@ -155,17 +98,6 @@ static void a_sampled_test_reports_failed_evaluations(void) {
   randtest_drop_Design(&design);
 }
 
-static double difference_in_means(void *context, randtest_IntSlice labels) {
-  const double *outcomes = context;
-  double sum[2] = {0}, count[2] = {0};
-  for (size_t i = 0; i < labels.size; i++) {
-    sum[labels.data[i]] += outcomes[i];
-    count[labels.data[i]]++;
-  }
-
-  return sum[1] / count[1] - sum[0] / count[0];
-}
-
 static void a_tolerance_keeps_ties_that_rounding_splits(void) {
   randtest_Design design =
       design_of((randtest_Trial){.labels = COLUMN(1, 1, 1, 1, 1, 0, 0, 0, 0, 0)});
@@ -181,14 +113,10 @@ static void a_tolerance_keeps_ties_that_rounding_splits(void) {
   randtest_drop_Design(&design);
 }
 
-static randtest_Report test_example(randtest_Plan plan) {
-  double fall_in_pressure[PATIENTS] = {
+static randtest_Report test_practices(randtest_Plan plan) {
+  double fall_in_pressure[] = {
       9, 12, 7, 3, 5, 4, 8, 6, 11, 8, 1, 4, 2, 6, 10, 7, 9, 7, 3, 6, 0, 5, 8, 12};
-  randtest_Design design = design_of((randtest_Trial){
-      .labels = {arm, PATIENTS},
-      .uses_strata = true, .strata = {region, PATIENTS},
-      .uses_clusters = true, .clusters = {practice, PATIENTS},
-  });
+  randtest_Design design = design_of(twelve_practices());
   randtest_ReportOrTestProblem result =
       randtest_run(&design, &plan, difference_in_means, fall_in_pressure);
   assert(result.kind == randtest_ReportOrTestProblem_ok);
@@ -196,13 +124,8 @@ static randtest_Report test_example(randtest_Plan plan) {
   return result.ok;
 }
 
-static void expect_tally(randtest_Tally tally, int more_extreme, int tied, int less_extreme) {
-  assert(tally.more_extreme == more_extreme && tally.tied == tied);
-  assert(tally.less_extreme == less_extreme && tally.failed == 0);
-}
-
 static void the_default_is_twice_the_smaller_tail(void) {
-  randtest_Report report = test_example((randtest_Plan){.exact_limit = 400});
+  randtest_Report report = test_practices((randtest_Plan){.exact_limit = 400});
   assert(report.tail == randtest_Tail_greater);
   expect_tally(report.tally, 6, 1, 393);
   assert(report.p_value.low == 0.035 && report.p_value.high == 0.035);
@@ -210,12 +133,12 @@ static void the_default_is_twice_the_smaller_tail(void) {
 
 static void a_plan_can_ask_for_distance_from_zero(void) {
   randtest_Report exact =
-      test_example((randtest_Plan){.tail = randtest_Tail_distance_from_zero, .exact_limit = 400});
+      test_practices((randtest_Plan){.tail = randtest_Tail_distance_from_zero, .exact_limit = 400});
   assert(exact.tail == randtest_Tail_distance_from_zero);
   expect_tally(exact.tally, 12, 2, 386);
   assert(exact.p_value.low == 0.035 && exact.p_value.high == 0.035);
 
-  randtest_Report sampled = test_example((randtest_Plan){
+  randtest_Report sampled = test_practices((randtest_Plan){
       .tail = randtest_Tail_distance_from_zero, .samples = 9999, .seed = 2027, .confidence = 0.99});
   expect_tally(sampled.tally, 304, 43, 9653);
   assert(sampled.p_value.low == 0.0347 && sampled.p_value.high == 0.0347);
@@ -310,8 +233,6 @@ static void threads_that_share_a_design_get_the_same_sample(void) {
   randtest_drop_Design(&design);
 }
 
-enum { MILLION = 1000000 };
-
 static double odd_rows_treated(void *context, randtest_IntSlice labels) {
   (void)context;
   int64_t treated[2] = {0};
@@ -380,13 +301,6 @@ static void each_draw_mixes_a_block_of_a_million(void) {
   randtest_drop_Design(&design);
 }
 
-// Each person's baseline is their number, from 1.
-static int64_t treated_baseline(randtest_IntSlice labels) {
-  int64_t total = 0;
-  for (size_t i = 0; i < labels.size; i++) total += labels.data[i] * (int64_t)(i + 1);
-  return total;
-}
-
 struct balance {
   int64_t low, high;
   int64_t calls;
@@ -417,26 +331,10 @@ static void balanced_assignments_of_24_practices_are_counted(void) {
   randtest_drop_Design(&design);
 }
 
-// One person is treated, so the treated baseline is their number.
-static randtest_Answer rejects_two_and_doubts_one(void *calls, randtest_IntSlice labels) {
-  ++*(int *)calls;
-  int64_t person = treated_baseline(labels);
-  if (person <= 2) return randtest_Answer_reject;
-  return person == 3 ? randtest_Answer_cannot_tell : randtest_Answer_accept;
-}
-
-static double fails_for_tenth(void *calls, randtest_IntSlice labels) {
-  ++*(int *)calls;
-  int64_t person = treated_baseline(labels);
-  return person == 10 ? NAN : (double)person;
-}
-
 // Expects the rule and the statistic to be called just so many times, each with its own context.
 static randtest_ConstrainedReportOrTestProblem test_one_treated(int person, int64_t draw_limit,
                                                                 int rule_calls, int statistic_calls) {
-  int64_t labels[10] = {0};
-  labels[person - 1] = 1;
-  randtest_Design design = design_of((randtest_Trial){.labels = {labels, 10}});
+  randtest_Design design = one_of_ten(person);
   randtest_Plan plan = {
       .tail = randtest_Tail_greater, .exact_limit = 10, .samples = 5, .confidence = 0.99};
   int asked = 0, evaluated = 0;
@@ -517,8 +415,7 @@ static bool has_tried_enough(void *context, int64_t tried) {
 }
 
 static void a_check_has_its_own_context_beside_a_rule(void) {
-  randtest_Design design =
-      design_of((randtest_Trial){.labels = COLUMN(0, 0, 0, 0, 0, 0, 0, 1, 0, 0)});
+  randtest_Design design = one_of_ten(8);
   randtest_Plan plan = {
       .tail = randtest_Tail_greater, .samples = 999, .seed = 2027, .confidence = 0.99};
   int asked = 0, evaluated = 0;
@@ -549,10 +446,11 @@ static void a_stopped_exact_test_has_no_report(void) {
 }
 
 static void practices_given_as_blocks_get_no_p_value(void) {
+  randtest_Trial trial = twelve_practices();
   randtest_Design design = design_of((randtest_Trial){
-      .labels = {arm, PATIENTS},
-      .uses_strata = true, .strata = {region, PATIENTS},
-      .uses_blocks = true, .blocks = {practice, PATIENTS},
+      .labels = trial.labels,
+      .uses_strata = true, .strata = trial.strata,
+      .uses_blocks = true, .blocks = trial.clusters,
   });
   randtest_Plan plan = {.samples = 9999, .confidence = 0.99};
   int calls = 0;
@@ -656,8 +554,7 @@ static double fails_in_long_double(void *context, randtest_IntSlice labels) {
 }
 
 static randtest_Report test_with_trap(randtest_run_statistic statistic) {
-  randtest_Design design =
-      design_of((randtest_Trial){.labels = COLUMN(0, 0, 0, 0, 0, 0, 0, 1, 0, 0)});
+  randtest_Design design = one_of_ten(8);
   randtest_Plan plan = {.tail = randtest_Tail_greater, .exact_limit = 10};
   feenableexcept(FE_INVALID);
   randtest_ReportOrTestProblem result = randtest_run(&design, &plan, statistic, NULL);
