@@ -16,8 +16,11 @@ compile() {
     dist/c/randtest_rt.c dist/c/librandtest.a -pthread -lm -o "dist/$1"
 }
 
-compile tests hosts/c
-dist/tests
+for file in hosts/c/tests/*.c; do
+  topic=$(basename "$file" .c)
+  compile "$topic" hosts/c/tests
+  "dist/$topic"
+done
 
 # Builds and runs the caller $1.c in the folder $2, and compares what it prints with $1.expected.
 check() {

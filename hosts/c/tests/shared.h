@@ -1,4 +1,4 @@
-// The trials, the caller's functions and the checks that several C tests use. Include it first.
+// The trials, the caller's functions and the expectations that several C tests use. Include it first.
 
 #define _GNU_SOURCE  // For feenableexcept.
 #undef NDEBUG
@@ -13,7 +13,7 @@
 
 enum { MILLION = 1000000 };
 
-// ---- Checks ----
+// ---- Expectations ----
 
 // Compares a text from the library, and frees it.
 static inline void expect_text(randtest_Text text, const char *expected) {
@@ -62,7 +62,7 @@ static inline randtest_Trial twelve_practices(void) {
   };
 }
 
-// ---- Statistics and rules ----
+// ---- Statistics, rules and stop checks ----
 
 struct taster {
   int calls;
@@ -113,4 +113,15 @@ static inline double fails_for_tenth(void *calls, randtest_IntSlice labels) {
   ++*(int *)calls;
   int64_t person = treated_baseline(labels);
   return person == 10 ? NAN : (double)person;
+}
+
+struct stop {
+  int64_t at;  // The check says stop when it's told this.
+  int64_t calls;
+};
+
+static inline bool has_tried_enough(void *context, int64_t tried) {
+  struct stop *stop = context;
+  assert(tried == stop->calls++ && tried <= stop->at);
+  return tried == stop->at;
 }
