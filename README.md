@@ -13,6 +13,7 @@ That runs [a small caller](hosts/c/example.c), which tests a stratified cluster 
 
 ## Call it
 ```c
+// first.c
 #include <stdio.h>
 #include "randtest.h"
 
@@ -84,6 +85,7 @@ Threads can share a design. One that makes a design or prints its count needs a 
 ## A constrained trial
 If the real assignment was drawn only from those that passed a rule, such as balancing the baseline data, give the test that rule. Here ten practices were split so that the treated baselines add up to 27 or 28. The rule takes p from 0.18 to 0.05.
 ```c
+// constrained.c
 #include <inttypes.h>
 #include <stdio.h>
 #include "randtest.h"
@@ -152,6 +154,7 @@ int main(void) {
 ## A test with a deadline
 To end a long test early and keep what it has, give it a stop check. This one stops after half an hour, at Ctrl-C (SIGINT), or when a scheduler ends the job by SIGTERM.
 ```c
+// deadline.c
 #include <inttypes.h>
 #include <signal.h>
 #include <stdio.h>

@@ -31,22 +31,21 @@ check() {
 
 check example hosts/c
 
-# Prints the caller that README.md shows under a heading.
-from_readme() {
-  sed -n "/^## $1/,/^\`\`\`\$/p" README.md | sed '1,/^```c$/d; $d'
-}
-
-from_readme 'Call it' > dist/first.c
-check first dist
-from_readme 'A constrained trial' > dist/constrained.c
-check constrained dist
-from_readme 'A test with a deadline' > dist/deadline.c
-check deadline dist
+# Each of README.md's C examples gives its file's name in a comment on its first line. This takes
+# them all, so one that's added later is checked too.
+rm -rf dist/readme
+mkdir dist/readme
+awk '/^```$/ { file = "" }
+     /^```c$/ { getline; file = "dist/readme/" $2; if (!/^\/\/ [a-z_]+\.c$/) exit 1 }
+     file { print > file }' README.md
+for example in dist/readme/*.c; do
+  check "$(basename "$example" .c)" dist/readme
+done
 
 # A signal during the statistic's 101st call leaves the real assignment and 100 samples.
 for signal in SIGINT SIGTERM; do
   sed "/^static double treated_total/s/\$/ static int calls; if (++calls == 101) raise($signal);/" \
-    dist/deadline.c > dist/signaled.c
+    dist/readme/deadline.c > dist/signaled.c
   check signaled dist
 done
 
@@ -57,7 +56,7 @@ with_top_half_treated() {
   sed -e "s/ outcomes\[\] = .*/ outcomes[] = {$outcomes};/" \
     -e "s/ labels\[\] = .*/ labels[] = {$labels};/" \
     -e '/ blocks\[\] = /d' \
-    -e "s/ trial = .*/ trial = {.labels = {labels, $2}};/" "dist/$1.c"
+    -e "s/ trial = .*/ trial = {.labels = {labels, $2}};/" "dist/readme/$1.c"
 }
 
 with_top_half_treated first 30 > dist/first_small_p.c
@@ -66,10 +65,8 @@ with_top_half_treated deadline 12 > dist/deadline_small_p.c
 check deadline_small_p dist
 
 # Every example prints any p-value to three significant digits, down to the least that a tally can
-# give. This takes all of README.md's C, so it covers an example that's added later.
-rm -f dist/shown_*.c
-awk '/^```$/ { file = "" } file { print > file } /^```c$/ { file = "dist/shown_" NR ".c" }' README.md
-for example in hosts/c/example.c dist/shown_*.c; do
+# give.
+for example in hosts/c/example.c dist/readme/*.c; do
   cat hosts/c/given_p.h "$example" > dist/given_p.c
   compile given_p dist
   for pair in 1:1 0.5:0.5 0.18432:0.184 0.050004:0.05 0.012351:0.0124 0.00012345:0.000123 \
