@@ -14,8 +14,9 @@ import ./src/evaluation {
 }
 import ./src/promises {
   can_start, has_counted_answers, has_fallen_short, has_leave_to_evaluate, has_nothing_to_compare,
-  has_obeyed_check, has_right_interval, has_right_p_value, is_exact, is_never_zero, is_right_report,
-  is_right_tolerance, is_twice_share, is_valid, may_ask_check, may_evaluate, may_fail,
+  has_obeyed_check, has_right_interval, has_right_p_value, is_allowed, is_exact, is_never_zero,
+  is_new_if_exact, is_right_report, is_right_tolerance, is_twice_share, is_valid, may_ask_check,
+  may_evaluate, may_fail,
 }
 import ./src/tally {
   Bounds, Comparison, SingleTail, Tail, Tally, default_tie_tolerance, doubling_keeps_order,
@@ -136,7 +137,9 @@ export fn TestProblem.message(self) -> Text {
 export fn run(design: Design, plan: Plan, statistic: fn([Label]) -> F64) -> Report
     fails TestProblem {
   // Every test promises these.
-  claim before evaluate(used, asked, _) { may_evaluate(design, plan, plan.samples, used, asked) }
+  claim before evaluate(_, _, _) { may_evaluate(design, plan, plan.samples) }
+  claim before evaluate(used, asked, _) { is_allowed(design, used, asked) }
+  claim before evaluate(_, asked, _) { is_new_if_exact(design, plan, asked) }
   claim if succeeds { is_right_report(design, plan, plan.samples, result) }
   claim if succeeds { has_right_interval(design, plan, result) }
   claim if fails { may_fail(design, plan, plan.samples) }
@@ -167,7 +170,9 @@ export fn run_constrained(
   statistic: fn([Label]) -> F64,
 ) -> ConstrainedReport fails TestProblem {
   // Every test promises these.
-  claim before evaluate(used, asked, _) { may_evaluate(design, plan, draw_limit, used, asked) }
+  claim before evaluate(_, _, _) { may_evaluate(design, plan, draw_limit) }
+  claim before evaluate(used, asked, _) { is_allowed(design, used, asked) }
+  claim before evaluate(_, asked, _) { is_new_if_exact(design, plan, asked) }
   claim if succeeds { is_right_report(design, plan, draw_limit, result.report) }
   claim if succeeds { has_right_interval(design, plan, result.report) }
   claim if fails { may_fail(design, plan, draw_limit) }
@@ -206,7 +211,9 @@ export fn run_stoppable(
   should_stop: fn(Int) -> Bool,
 ) -> StoppableReport fails TestProblem {
   // Every test promises these.
-  claim before evaluate(used, asked, _) { may_evaluate(design, plan, plan.samples, used, asked) }
+  claim before evaluate(_, _, _) { may_evaluate(design, plan, plan.samples) }
+  claim before evaluate(used, asked, _) { is_allowed(design, used, asked) }
+  claim before evaluate(_, asked, _) { is_new_if_exact(design, plan, asked) }
   claim if succeeds { is_right_report(design, plan, plan.samples, result.report) }
   claim if succeeds { has_right_interval(design, plan, result.report) }
   claim if fails { may_fail(design, plan, plan.samples) }
@@ -245,7 +252,9 @@ export fn run_constrained_stoppable(
   should_stop: fn(Int) -> Bool,
 ) -> StoppableReport fails TestProblem {
   // Every test promises these.
-  claim before evaluate(used, asked, _) { may_evaluate(design, plan, draw_limit, used, asked) }
+  claim before evaluate(_, _, _) { may_evaluate(design, plan, draw_limit) }
+  claim before evaluate(used, asked, _) { is_allowed(design, used, asked) }
+  claim before evaluate(_, asked, _) { is_new_if_exact(design, plan, asked) }
   claim if succeeds { is_right_report(design, plan, draw_limit, result.report) }
   claim if succeeds { has_right_interval(design, plan, result.report) }
   claim if fails { may_fail(design, plan, draw_limit) }

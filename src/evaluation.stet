@@ -139,6 +139,7 @@ spec fn Progress.is_up_to_date(self, comparison: Comparison) -> Bool {
     and @tried() == evaluate.calls.size
     and @rejected == rejected_evaluations()
     and @undecided == undecided_evaluations()
+    and (@rejected + @undecided > 0 or has_accepted_all())
     and @tally.failed == failed_evaluations()
     and @tally.extreme() == 1 + extreme_evaluations(comparison)
     and (comparison.tail != :greater
@@ -156,7 +157,10 @@ pub fn tally_all(
   statistic: fn([Label]) -> F64,
   should_stop: fn(Int) -> Bool,
 ) -> Progress {
-  claim before evaluate(_, asked, _) { has_same_counts(asked, design.real) }
+  claim before evaluate(used, asked, _) {
+    identical(used, design) and has_same_counts(asked, design.real)
+  }
+
   claim before evaluate(_, asked, _) {
     asked != design.real and not evaluate(assignment: asked) called
   }
@@ -194,7 +198,6 @@ pub fn tally_all(
   var progress = Progress {}, walk = Walk.new(design.real)
   loop {
     invariant progress.is_up_to_date(comparison) and has_only_gone_on()
-    invariant if accepts_all(rule) { has_accepted_all() and progress.rejected == 0 }
     invariant walk.real == design.real
     invariant evaluate.calls.size + Int(walk.has_passed(design.real)) == walk.passed()
     invariant every other: Assignment {
@@ -226,7 +229,10 @@ pub fn tally_sample(
   should_stop: fn(Int) -> Bool,
 ) -> Progress {
   require 0 <= samples <= draw_limit
-  claim before evaluate(_, asked, _) { has_same_counts(asked, design.real) }
+  claim before evaluate(used, asked, _) {
+    identical(used, design) and has_same_counts(asked, design.real)
+  }
+
   claim before evaluate(_, _, _) {
     evaluate.calls.size < draw_limit and evaluate.calls.size - rejected_evaluations() < samples
   }
@@ -256,7 +262,6 @@ pub fn tally_sample(
   var progress = Progress {}, assignment = copy design.real, rng = random.new(seed)
   while progress.tried() < draw_limit and progress.tried() - progress.rejected < samples {
     invariant progress.is_up_to_date(comparison) and has_only_gone_on()
-    invariant if accepts_all(rule) { has_accepted_all() and progress.rejected == 0 }
     invariant has_same_counts(assignment, design.real)
 
     if is_told_to_stop(progress.tried(), should_stop) { return progress.stopped() }

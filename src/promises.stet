@@ -61,23 +61,24 @@ pub spec fn may_fail(design: Design, plan: Plan, draw_limit: Int) -> Bool {
 
 // ---- The calls ----
 
-// What holds as each evaluation starts, which is of `asked` in the design `used`. So a test that
-// can't start makes none.
-pub spec fn may_evaluate(
-  design: Design,
-  plan: Plan,
-  draw_limit: Int,
-  used: Design,
-  asked: Assignment,
-) -> Bool {
-  keeps_group_counts = identical(used, design) and has_same_counts(asked, design.real)
-  real_comes_first = evaluate called or asked == design.real
-  is_new = not evaluate(assignment: asked) called
-  can_start(design, plan, draw_limit)
-    and keeps_group_counts
-    and real_comes_first
-    and (if is_exact(design, plan) { is_new })
-    and (if not is_exact(design, plan) { can_draw(plan, draw_limit) })
+// These three hold as each evaluation starts. As one rule, they're too much for the prover's
+// search.
+
+// A test that can't start evaluates nothing, and a sample only draws while it may.
+pub spec fn may_evaluate(design: Design, plan: Plan, draw_limit: Int) -> Bool {
+  can_start(design, plan, draw_limit) and (is_exact(design, plan) or can_draw(plan, draw_limit))
+}
+
+// Every assignment keeps each block's group counts, and the real one comes first.
+pub spec fn is_allowed(design: Design, used: Design, asked: Assignment) -> Bool {
+  identical(used, design)
+    and has_same_counts(asked, design.real)
+    and (evaluate called or asked == design.real)
+}
+
+// An exact test evaluates no assignment twice.
+pub spec fn is_new_if_exact(design: Design, plan: Plan, asked: Assignment) -> Bool {
+  if is_exact(design, plan) { not evaluate(assignment: asked) called }
 }
 
 // How many evaluations have followed the real assignment's. It's -1 before that one.
