@@ -1,6 +1,6 @@
 // What the caller's functions are given, and what becomes of their answers. None of it is built.
 //
-// A function can't make claims about the calls of its own callback, so `run` makes its claims about
+// A function can't make claims about the calls of its own callback, so the tests' claims are about
 // `evaluate`. Here a port stands in for each callback. It may give any answer at any time, and
 // these claims see each of its calls, even one that doesn't go through `evaluate`.
 //

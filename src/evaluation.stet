@@ -20,8 +20,8 @@ spec fn Outcome.is_extreme(self, comparison: Comparison) -> Bool {
   self is :accepted(statistic) and comparison.is_extreme(statistic)
 }
 
-// The only place where a test calls the caller's rule or statistic. Its claims are in proved.stet,
-// where they can name those calls.
+// The only place where a test calls the caller's rule or statistic. The claims about those calls
+// are in proved.stet, where they can be named.
 pub fn evaluate(
   design: Design,
   assignment: Assignment,
@@ -117,6 +117,7 @@ pub spec fn has_accepted_all() -> Bool {
 
 // These two describe what stands in for a missing rule or check. Without the claims that name them,
 // the proof of a test that has none must follow it into both loops, and is only sometimes found.
+// A claim may only name them if it's about the end of a call, so some start with `if succeeds`.
 pub spec fn accepts_all(rule: fn([Label]) -> Answer) -> Bool {
   opaque
   every labels: [Label] { rule(labels) == :accept }
