@@ -22,7 +22,6 @@ Rules 3 to 6, 9 and 10 hold for every tail. For a sample that's stopped, rule 6 
 - The group counts that are kept are of clusters, since those are what was randomized. If clusters differ in size, the number of participants with a label can vary.
 - Block ids are local to a stratum, but a cluster id means one cluster in the whole trial.
 - An unfinished block is tested as it stands, with the counts that it has in the real assignment. The planned block size isn't an input.
-- Only NaN is a failure. An infinite statistic is compared like any other, and ties with an equal one.
 - If there are several reasons for a refusal, the first of these is given:
   - For a trial, it has no participants; strata, blocks or clusters, in that order, is named but empty or given but not named; a column has the wrong size; or a row disagrees with its cluster's first. The earliest such row counts, and its block or stratum comes before its label.
   - For a test, the order is `negative_count`, `bad_confidence`, `bad_tie_tolerance`, `too_many_assignments`, `draw_limit_too_low` and `only_one_assignment`. Then the real assignment is tried, which may give `real_assignment_rejected` or `real_assignment_undecided`, and last `real_evaluation_failed`.
