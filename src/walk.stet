@@ -1,9 +1,7 @@
 // Visits each of a design's assignments once, for an exact test or for counting.
 
-import ./assignment {
-  Assignment, comes_before, has_same_counts, is_not_before_itself, same_counts_carry_over,
-}
-import ./listing { allowed_assignments, first_position, next_position, position }
+import ./assignment { Assignment, comes_before, has_same_counts, same_counts_carry_over }
+import ./listing { allowed_assignments, next_position, position }
 
 // A place among the assignments that have the real one's group counts. A loop that uses it still
 // needs invariants to tie its own calls to the walk, since a claim has to name the function called.
@@ -22,9 +20,7 @@ pub fn Walk.new(real: Assignment) -> Walk {
     if has_same_counts(other, real) { not result.has_passed(other) }
   }
 
-  current = real.first()
-  proof first_position(real, current)
-  Walk { current, real: proof_only(real) }
+  Walk { current: real.first(), real: proof_only(real) }
 }
 
 // Moves to the next assignment, or returns false if this was the last.
@@ -48,6 +44,5 @@ pub fn Walk.advance(edit self) -> Bool {
   spec visited = @current
   has_more = @current.advance()
   proof next_position(@real, visited, @current)
-  proof is_not_before_itself(@current)
   has_more
 }

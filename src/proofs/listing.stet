@@ -107,14 +107,6 @@ proof fn same_copies(lists: [List<List<Label>>], real: Assignment, other: Assign
   if lists.size > 0 { same_copies(lists[..lists.size - 1], real, other) }
 }
 
-pub proof fn first_position(real: Assignment, first: Assignment) {
-  require every other: Assignment {
-    if has_same_counts(other, real) { not comes_before(other, first) }
-  }
-
-  claim position(real, first) == 0
-}
-
 proof fn counting_one_more(others: [Assignment], current: Assignment) {
   claim others.count(other => other == current or comes_before(other, current))
     == others.count(other => comes_before(other, current)) + others.count_of(current)
